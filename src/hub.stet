@@ -1,0 +1,78 @@
+// What all connections share: the lobby, and the text that each client has yet to be sent.
+import tasks
+import ./lobby { Lobby }
+import ./notices { Report }
+import ./players { ClientId }
+import ./protocol { Command }
+import ./rules { Rules }
+
+const max_outbox_size = 64 << 10  // A client that falls further behind than this is disconnected.
+const output_added = tasks.Notify.new()
+
+pub shared port Hub = State { connect, receive, has_output, take_output, disconnect }
+
+// If `is_last` is set, the connection ends once the text is sent.
+pub data Outbox { text: Text = "", is_last: Bool = false }
+
+pub type State { lobby: Lobby, outboxes: Map<ClientId, Outbox> = Map(), clients_seen: Int = 0 }
+
+pub fn new(rules: Rules) -> State { State { lobby: Lobby.new(rules) } }
+
+// Is woken whenever `has_output` becomes true for this client.
+pub fn output_signal(client: ClientId) -> tasks.Notify { output_added.derive(Int(client)) }
+
+pub fn State.connect(edit self) -> ClientId {
+  @clients_seen += 1
+  client = ClientId(@clients_seen)
+  @outboxes[client] = Outbox { text: "{protocol.format_notice(:welcome)}\n" }
+  client
+}
+
+pub fn State.receive(edit self, client: ClientId, line: [u8]) {
+  var report = Report.new(), is_stranger = false
+  {
+    if protocol.parse_command(line) is some(command) { @run(edit report, client, command) }
+  } catch refusal {
+    report.tell(client, :refused(refusal))
+
+    // It may be speaking some other protocol. But a typo shouldn't cost a player their place.
+    is_stranger = refusal is :bad_command and not @lobby.has_joined(client)
+  }
+
+  @deliver(report)
+  if is_stranger and edit @outboxes.get(client) is some(outbox) { outbox.is_last = true }
+}
+
+pub fn State.has_output(self, client: ClientId) -> Bool {
+  @outboxes.get(client) is some(outbox) and not outbox.text.is_empty()
+}
+
+// Also returns whether the client has a place in the lobby.
+pub fn State.take_output(edit self, client: ClientId) -> (Outbox, Bool) {
+  edit outbox = @outboxes.get(client) else panic("a client has an outbox until it disconnects")
+  (replace(edit outbox, Outbox {}), @lobby.has_joined(client))
+}
+
+pub fn State.disconnect(edit self, client: ClientId) {
+  @outboxes.swap_remove(client)
+  @lobby.disconnect(client)
+}
+
+fn State.run(edit self, edit report: Report, client: ClientId, command: Command) {
+  match command {
+    :join(name, rating) => @lobby.join(edit report, client, name, rating)
+    :status => @lobby.tell_status(edit report, client)
+    :leave => @lobby.leave(edit report, client)
+  }
+}
+
+fn State.deliver(edit self, report: Report) {
+  for (client, notice) in report.notices {
+    edit outbox = @outboxes.get(client) else continue
+    if outbox.is_last { continue }
+
+    outbox.text.add("{protocol.format_notice(notice)}\n")
+    outbox.is_last = outbox.text.size > max_outbox_size
+    output_signal(client).wake_all()
+  }
+}

@@ -1,0 +1,89 @@
+// These tests run the real main on a simulated network and clock.
+import tasks
+import server/scenarios { checkpoint, close, send_sigterm, wait, write_bytes }
+
+fn with_lobby(flags: [Str], scene: fn()) {
+  var settings: List<Str> = ["--listen", "127.0.0.1:8090"]
+  settings.extend(flags)
+  scenarios.run(main, settings: settings, scene)
+}
+
+// Sends text on the named connection, and returns what arrives, apart from the greeting.
+fn send(connection: Str, text: Str) -> Text {
+  reply = write_bytes(connection, text, 200ms).bytes().utf8_lossy()
+  if reply.starts_with("welcome ") { reply.cut('\n').1 else "" } else { reply }
+}
+
+fn receive(connection: Str) -> Text { send(connection, "") }
+
+fn is_closed(connection: Str) -> Bool { write_bytes(connection, "", 200ms).is_closed() }
+
+// Whether `reply` is one line, which reports this error.
+fn is_error(reply: Str, code: Str) -> Bool {
+  reply.starts_with("error {code} ") and reply.lines().size == 1
+}
+
+test "a player joins the queue, and leaves it" with scenarios {
+  with_lobby([], () => {
+    expect write_bytes("a", "", 1s).bytes().starts_with("welcome ")
+    expect send("a", "status\n") == "idle\n"
+    expect send("a", "\r\n  join ann  1500\r\n") == "queued ann 1500 band 50\n"
+    expect send("a", "status\n") == "queued ann 1500 band 50\n"
+    expect is_error(send("a", "join amy 1500\n"), "already_joined")
+    expect send("a", "leave\nstatus\n") == "left\nidle\n"
+    expect is_error(send("a", "leave\n"), "not_joined")
+  })
+}
+
+test "a name is taken until its player disconnects" with scenarios {
+  with_lobby([], () => {
+    _ = send("a", "join ann 1500\n")
+    expect is_error(send("b", "join ANN 900\n"), "name_taken")
+    close("a")
+    wait(100ms)
+    expect send("b", "join ANN 900\n") == "queued ANN 900 band 50\n"
+  })
+}
+
+test "of the clients that ask for one name at once, one gets it" with scenarios {
+  with_lobby([], () => {
+    replies = simulate(only: [], () => tasks.map_index(3, i => send("c{i}", "join ann 1500\n")))
+    expect replies.count(reply => reply == "queued ann 1500 band 50\n") == 1
+    expect replies.count(reply => is_error(reply, "name_taken")) == 2
+  })
+}
+
+test "a line that isn't a command ends only a connection that hasn't joined" with scenarios {
+  with_lobby([], () => {
+    expect is_error(send("a", "join ann -1\n"), "bad_rating")
+    _ = send("a", "join ann 1500\n")
+    expect is_error(send("a", "staus\n"), "bad_command")
+    expect not is_closed("a")
+
+    reply = write_bytes("b", "hello\njoin bob 1500\n", 1s)
+    expect reply.is_closed()
+    expect not reply.bytes().contains("queued")
+    expect send("c", "{"x".repeat(300)}\n") == "bye too_long\n"
+  })
+}
+
+test "silence ends only a connection that hasn't joined" with scenarios {
+  with_lobby([], () => {
+    _ = send("a", "join ann 1500\n")
+    _ = send("b", "status\n")
+    wait(70s)
+    expect receive("b") == "bye idle\n"
+    expect not is_closed("a")
+  })
+}
+
+test "a shutdown doesn't wait for players" with scenarios {
+  with_lobby([], () => {
+    _ = send("a", "join ann 1500\n")
+    since = checkpoint()
+    send_sigterm()
+    expect since.exit_codes() == [0]
+    expect checkpoint().at - since.at < 1000
+    expect receive("a") == "bye shutdown\n"
+  })
+}

@@ -1,0 +1,48 @@
+// Handles one connection: it passes each line to the hub, and sends what the hub has for it.
+import net
+import server/listener
+import ./hub { Hub }
+import ./players { ClientId }
+
+const max_line_size = 256
+const idle_timeout = 60s
+
+pub const options: listener.Options = listener.Options {
+  idle_timeout,
+  read_timeout: 60s,
+  shutdown_timeout: 4s,
+  files_per_connection: 0,
+}
+
+// However a connection ends, its Session is dropped, and that tells the hub.
+unique type Session { client: ClientId } cleanup Hub.disconnect(client)
+
+pub fn handle_connection(edit connection: listener.Connection) {
+  session = Session { client: Hub.connect() }
+  loop {
+    (outbox, has_joined) = Hub.take_output(session.client)
+    connection.send(outbox.text)
+    if outbox.is_last { return }
+
+    // A player may wait or play in silence. TCP keepalive finds one whose connection is dead.
+    connection.idle_timeout = if has_joined { forever } else { idle_timeout }
+    connection.mark_idle()
+    line = connection.read_line_or(
+      max_line_size,
+      hub.output_signal(session.client),
+      () => Hub.has_output(session.client),
+    ) else continue
+
+    Hub.receive(session.client, line)
+  }
+}
+
+pub fn send_goodbye(socket: net.Conn, reason: listener.EndReason) {
+  match reason {
+    :full => _ = Net.write(socket, "bye full\n")
+    :idle => _ = Net.write(socket, "bye idle\n")
+    :too_long => _ = Net.write(socket, "bye too_long\n")
+    :draining => _ = Net.write(socket, "bye shutdown\n")
+    :stopped(_) | :closed | :aborted => {}
+  }
+}
