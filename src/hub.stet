@@ -7,9 +7,10 @@ import ./protocol { Command }
 import ./rules { Rules }
 
 const max_outbox_size = 64 << 10  // A client that falls further behind than this is disconnected.
+const tick_interval = 100ms
 const output_added = tasks.Notify.new()
 
-pub shared port Hub = State { connect, receive, has_output, take_output, disconnect }
+pub shared port Hub = State { connect, receive, has_output, take_output, disconnect, tick }
 
 // If `is_last` is set, the connection ends once the text is sent.
 pub data Outbox { text: Text = "", is_last: Bool = false }
@@ -20,6 +21,10 @@ pub fn new(rules: Rules) -> State { State { lobby: Lobby.new(rules) } }
 
 // Is woken whenever `has_output` becomes true for this client.
 pub fn output_signal(client: ClientId) -> tasks.Notify { output_added.derive(Int(client)) }
+
+pub fn keep_time() {
+  while tasks.sleep(tick_interval) is :woke { Hub.tick() }
+}
 
 pub fn State.connect(edit self) -> ClientId {
   @clients_seen += 1
@@ -58,9 +63,15 @@ pub fn State.disconnect(edit self, client: ClientId) {
   @lobby.disconnect(client)
 }
 
+pub fn State.tick(edit self) {
+  var report = Report.new()
+  @lobby.advance(edit report, Clock.monotonic())
+  @deliver(report)
+}
+
 fn State.run(edit self, edit report: Report, client: ClientId, command: Command) {
   match command {
-    :join(name, rating) => @lobby.join(edit report, client, name, rating)
+    :join(name, rating) => @lobby.join(edit report, client, name, rating, Clock.monotonic())
     :status => @lobby.tell_status(edit report, client)
     :leave => @lobby.leave(edit report, client)
   }

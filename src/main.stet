@@ -4,20 +4,27 @@ import tasks
 import server/listener
 import ./hub { Hub }
 import ./players { Band }
-import ./rules { Rules }
+import ./rules { Interval, Rules }
 import ./talk
 
 // A game lobby that matches players by rating.
 data Options is cli.Cli {
-  listen: net.Address,  // where players connect
-  band: Band = 50,      // how far from their own rating a new player accepts others
+  listen: net.Address,         // where players connect
+  band: Band = 50,             // how far from their own rating a new player accepts others
+  widen_by: Band = 50,         // how much a waiting player's band widens at a time
+  widen_every: Interval = 5s,  // how often it widens
+  max_band: Band = 400,        // the ceiling on a band
+} where band <= max_band, "--band is above --max-band"
+
+fn Options.rules(self) -> Rules {
+  Rules { initial_band: @band, widen_by: @widen_by, widen_every: @widen_every, max_band: @max_band }
 }
 
 // The exit code is 2 for a bad option, and 1 for any other failure.
 fn main() {
   options = cli.read<Options>("lobby")
   address = options.listen
-  with Hub = hub.new(Rules { initial_band: options.band }) {
+  with Hub = hub.new(options.rules()) {
     has_listened = listener.serve(
       address.host,
       address.port,
@@ -25,6 +32,7 @@ fn main() {
       port => Console.line("listening on {address.line_with_port(port)}"),
       connection => talk.handle_connection(edit connection),
       talk.send_goodbye,
+      background: hub.keep_time,
     )
     if not has_listened { tasks.quit(1) }
   }

@@ -87,3 +87,24 @@ test "a shutdown doesn't wait for players" with scenarios {
     expect receive("a") == "bye shutdown\n"
   })
 }
+
+test "a waiting player is told each time that their band widens" with scenarios {
+  with_lobby(["--max-band", "120"], () => {
+    _ = send("a", "join ann 1500\n")
+    wait(4s)
+    expect receive("a") == ""
+    wait(1s)
+    expect receive("a") == "band 100\n"
+
+    scenarios.move_clock(-1h)
+    wait(20s)
+    expect send("a", "status\n") == "band 120\nqueued ann 1500 band 120\n"
+  })
+}
+
+test "an option that makes no sense is refused" with scenarios {
+  scenarios.run(main, autostart: false, () => {
+    flags = each("--band 401", "--widen-every 0s", "--widen-by=-1")
+    expect scenarios.run_command("--listen 127.0.0.1:8090 {flags}").exit_code == 2
+  })
+}

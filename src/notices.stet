@@ -1,5 +1,5 @@
 // What the lobby has to say. Its rules only collect this, and leave the sending to the hub.
-import ./players { ClientId, Player }
+import ./players { Band, ClientId, Player }
 
 pub table Refusal | explanation: Str {
   bad_command     | "the commands are join, status and leave"
@@ -10,7 +10,7 @@ pub table Refusal | explanation: Str {
   not_joined      | "join first"
 }
 
-pub type Notice = welcome | idle | queued(Player) | left | refused(Refusal)
+pub type Notice = welcome | idle | queued(Player) | widened(Band) | left | refused(Refusal)
 
 pub type Report { pub readonly notices: List<(ClientId, Notice)> = [] }
 

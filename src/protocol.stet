@@ -26,6 +26,7 @@ pub fn format_notice(notice: Notice) -> Text {
     :welcome => "welcome send join NAME RATING"
     :idle => "idle"
     :queued(player) => "queued {player.name} {player.rating} band {player.band}"
+    :widened(band) => "band {band}"
     :left => "left"
     :refused(refusal) => "error {refusal.name} {refusal.explanation}"
   }

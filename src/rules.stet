@@ -1,4 +1,19 @@
-// What the operator chooses for a lobby.
+// What the operator chooses for a lobby, and the band that a wait earns.
 import ./players { Band }
 
-pub data Rules { initial_band: Band }
+pub type Interval = Duration where it >= 1ms
+
+pub data Rules { initial_band: Band, widen_by: Band, widen_every: Interval, max_band: Band }
+  where initial_band <= max_band
+
+pub fn Rules.band_after(self, waited: Duration) -> Band {
+  claim @initial_band <= result <= @max_band
+
+  intervals = max(waited, 0s) / @widen_every
+  Int(min(@initial_band + i128(@widen_by) * intervals, @max_band))
+}
+
+pub proof fn waiting_longer_never_narrows(rules: Rules, shorter: Duration, longer: Duration) {
+  require shorter <= longer
+  claim rules.band_after(shorter) <= rules.band_after(longer)
+}

@@ -1,0 +1,12 @@
+const usual = Rules { initial_band: 50, widen_by: 40, widen_every: 5s, max_band: 150 }
+
+test "a band widens at each whole interval, and stops at the ceiling" {
+  waits = [0s, 4999ms, 5s, 9999ms, 10s, 15s, 1000h]
+  expect waits.map(waited => Int(usual.band_after(waited))) == [50, 50, 90, 90, 130, 150, 150]
+}
+
+test "the longest wait and the fastest widening don't overflow" {
+  fastest = Rules { ..usual, widen_by: 100_000, widen_every: 1ms }
+  expect fastest.band_after(forever) == 150
+  expect Rules { ..usual, widen_by: 0 }.band_after(forever) == 50
+}
