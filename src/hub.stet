@@ -60,7 +60,9 @@ pub fn State.take_output(edit self, client: ClientId) -> (Outbox, Bool) {
 
 pub fn State.disconnect(edit self, client: ClientId) {
   @outboxes.swap_remove(client)
-  @lobby.disconnect(client)
+  var report = Report.new()
+  @lobby.disconnect(edit report, client)
+  @deliver(report)
 }
 
 pub fn State.tick(edit self) {

@@ -1,17 +1,26 @@
 // The lobby's state, and the rules for changing it. Nothing here waits or touches a socket.
+import ./grouping { within_bands }
+import ./matches { Match }
 import ./notices { Refusal, Report }
 import ./players { ClientId, Name, Player, Rating }
 import ./rules { Rules }
+import ./tokens { MatchId, Serial }
 
 data Waiter { player: Player, joined_at: MonotonicTime }
 
 pub type Lobby {
   rules: Rules,
   queue: Map<ClientId, Waiter> = Map(),  // The longest wait comes first.
+  matches: Map<MatchId, Match> = Map(),
+  matches_formed: Int = 0,
 }
+  claim @matches_formed >= 0 and every id, game in @matches { game.id == id <= @matches_formed }
   claim every _, waiter in @queue { waiter.player.band <= @rules.max_band }
   claim every method { @rules == old @rules }
   claim every method { no_band_narrows(old @queue, @queue) }
+  claim every method except [join] {
+    every client, _ in @queue { (old @queue).has(client) }
+  }
 
 spec fn no_band_narrows(before: Map<ClientId, Waiter>, after: Map<ClientId, Waiter>) -> Bool {
   every client, waiter in after {
@@ -21,7 +30,9 @@ spec fn no_band_narrows(before: Map<ClientId, Waiter>, after: Map<ClientId, Wait
 
 pub fn Lobby.new(rules: Rules) -> Lobby { Lobby { rules } }
 
-pub fn Lobby.has_joined(self, client: ClientId) -> Bool { @queue.has(client) }
+pub fn Lobby.has_joined(self, client: ClientId) -> Bool {
+  @queue.has(client) or @seat_of(client) is not none
+}
 
 pub fn Lobby.join(
   edit self,
@@ -37,35 +48,104 @@ pub fn Lobby.join(
   player = Player { name, rating, band: @rules.initial_band }
   @queue[client] = Waiter { player, joined_at: now }
   report.tell(client, :queued(player))
+  @try_to_match(edit report, client)
 }
 
 pub fn Lobby.tell_status(self, edit report: Report, client: ClientId) {
-  waiter = @queue.get(client) else return report.tell(client, :idle)
-  report.tell(client, :queued(waiter.player))
+  if @queue.get(client) is some(waiter) { return report.tell(client, :queued(waiter.player)) }
+  (id, _) = @seat_of(client) else return report.tell(client, :idle)
+  report.tell(client, :seated(@matches[id].roster()))
 }
 
 pub fn Lobby.leave(edit self, edit report: Report, client: ClientId) {
   if not @has_joined(client) { fail Refusal.not_joined }
-  @dequeue(client)
+  @disconnect(edit report, client)
   report.tell(client, :left)
 }
 
-pub fn Lobby.disconnect(edit self, client: ClientId) { @dequeue(client) }
+pub fn Lobby.disconnect(edit self, edit report: Report, client: ClientId) {
+  (id, serial) = @seat_of(client) else return @dequeue([client])
+  @matches[id].release(edit report, serial)
+  if @matches[id].seats.is_empty() { @matches.swap_remove(id) }
+}
 
 // Does all that the passing of time calls for.
 pub fn Lobby.advance(edit self, edit report: Report, now: MonotonicTime) {
+  // No match could form before, so any that can now includes a player whose band has widened.
+  for client in @widen_bands(edit report, now) { @try_to_match(edit report, client) }
+}
+
+// Returns the clients whose bands changed.
+fn Lobby.widen_bands(edit self, edit report: Report, now: MonotonicTime) -> List<ClientId> {
+  var widened = List<ClientId>()
   for client, edit waiter in @queue {
     band = @rules.band_after(now - waiter.joined_at)
     if band > waiter.player.band {
       waiter.player.band = band
       report.tell(client, :widened(band))
+      widened.push(client)
     }
   }
+
+  widened
+}
+
+// Forms a match around this client, if it's still waiting and enough others fit.
+fn Lobby.try_to_match(edit self, edit report: Report, client: ClientId) {
+  waiter = @queue.get(client) else return
+  var group = @pick_waiters([waiter.player], @rules.match_size - 1, except: client) else return
+  group.push((client, waiter.player))
+  @dequeue(group.map(member => member.0))
+
+  @matches_formed += 1
+  var game = Match.new(@matches_formed)
+  game.seat_all(edit report, group)
+  @matches[@matches_formed] = game
+}
+
+// Picks waiting players who fit with `core` and with each other, and favors the longest waits.
+fn Lobby.pick_waiters(
+  self,
+  core: [Player],
+  needed: Size,
+  except: ClientId? = none,
+) -> List<(ClientId, Player)>? {
+  claim if result is some(group) {
+    group.size == needed
+      and (every a in group {
+        every b in group { within_bands(a.1, b.1) }
+      })
+      and (every a in group {
+        every other in core { within_bands(a.1, other) }
+      })
+  }
+
+  var clients = List<ClientId>(), candidates = List<Player>()
+  for client, waiter in @queue {
+    if except != client and grouping.fits_all(waiter.player, core) {
+      clients.push(client)
+      candidates.push(waiter.player)
+    }
+  }
+
+  picks = try grouping.complete(core, candidates, needed)
+  picks.map(at => (clients[at], candidates[at]))
+}
+
+fn Lobby.seat_of(self, client: ClientId) -> (MatchId, Serial)? {
+  for id, game in @matches {
+    if game.seat_of(client) is some(serial) { return (id, serial) }
+  }
+
+  none
 }
 
 fn Lobby.is_name_taken(self, name: Str) -> Bool {
-  @queue.any((_, waiter) => waiter.player.name.equals_no_case_ascii(name))
+  @queue.any((_, waiter) => waiter.player.is_named(name))
+    or @matches.any((_, game) => game.seats.any((_, seat) => seat.player.is_named(name)))
 }
 
 // Unlike swap_remove, this keeps the others in their order.
-fn Lobby.dequeue(edit self, client: ClientId) { @queue.retain((other, _) => other != client) }
+fn Lobby.dequeue(edit self, clients: [ClientId]) {
+  @queue.retain((client, _) => not clients.has(client))
+}

@@ -4,12 +4,13 @@ import tasks
 import server/listener
 import ./hub { Hub }
 import ./players { Band }
-import ./rules { Interval, Rules }
+import ./rules { Interval, MatchSize, Rules }
 import ./talk
 
 // A game lobby that matches players by rating.
 data Options is cli.Cli {
   listen: net.Address,         // where players connect
+  size: MatchSize = 2,         // the number of players in a match
   band: Band = 50,             // how far from their own rating a new player accepts others
   widen_by: Band = 50,         // how much a waiting player's band widens at a time
   widen_every: Interval = 5s,  // how often it widens
@@ -17,7 +18,13 @@ data Options is cli.Cli {
 } where band <= max_band, "--band is above --max-band"
 
 fn Options.rules(self) -> Rules {
-  Rules { initial_band: @band, widen_by: @widen_by, widen_every: @widen_every, max_band: @max_band }
+  Rules {
+    match_size: @size,
+    initial_band: @band,
+    widen_by: @widen_by,
+    widen_every: @widen_every,
+    max_band: @max_band,
+  }
 }
 
 // The exit code is 2 for a bad option, and 1 for any other failure.

@@ -23,6 +23,19 @@ fn is_error(reply: Str, code: Str) -> Bool {
   reply.starts_with("error {code} ") and reply.lines().size == 1
 }
 
+// Splits a reply that ends with a token into the lines before it, and the token.
+fn cut_token(reply: Str) -> (Text, Text) {
+  (before, token) = reply.cut_text("token ")
+  (before, (token else panic("no token in {reply}")).trim())
+}
+
+// Puts ann and bob in a match of two, on connections "a" and "b", and returns their tokens.
+fn match_ann_and_bob() -> (Text, Text) {
+  _ = send("a", "join ann 1500\n")
+  bobs = cut_token(send("b", "join bob 1520\n")).1
+  (cut_token(receive("a")).1, bobs)
+}
+
 test "a player joins the queue, and leaves it" with scenarios {
   with_lobby([], () => {
     expect write_bytes("a", "", 1s).bytes().starts_with("welcome ")
@@ -104,7 +117,66 @@ test "a waiting player is told each time that their band widens" with scenarios 
 
 test "an option that makes no sense is refused" with scenarios {
   scenarios.run(main, autostart: false, () => {
-    flags = each("--band 401", "--widen-every 0s", "--widen-by=-1")
+    flags = each("--band 401", "--widen-every 0s", "--widen-by=-1", "--size 1")
     expect scenarios.run_command("--listen 127.0.0.1:8090 {flags}").exit_code == 2
+  })
+}
+
+test "players who fit are matched at once, and each gets their own token" with scenarios {
+  with_lobby([], () => {
+    _ = send("a", "join ann 1500\n")
+    _ = send("c", "join cat 1601\n")
+    (to_bob, bobs_token) = cut_token(send("b", "join bob 1550\n"))
+    (to_ann, anns_token) = cut_token(receive("a"))
+    expect to_bob == "queued bob 1550 band 50\nmatched 1 ann:1500 bob:1550\n"
+    expect to_ann == "matched 1 ann:1500 bob:1550\n"
+    expect anns_token != bobs_token
+    expect receive("c") == ""
+
+    expect send("a", "status\n") == "seated 1 ann:1500 bob:1550\n"
+    expect is_error(send("a", "join amy 1500\n"), "already_joined")
+    expect is_error(send("d", "join ann 1500\n"), "name_taken")
+  })
+}
+
+test "a match waits until both bands are wide enough" with scenarios {
+  with_lobby([], () => {
+    _ = send("a", "join ann 1500\n")
+    wait(11s)
+    expect send("b", "join bob 1600\n") == "queued bob 1600 band 50\n"
+    wait(4s)
+    expect receive("b") == ""
+    wait(1s)
+    expect cut_token(receive("b")).0 == "band 100\nmatched 1 ann:1500 bob:1600\n"
+  })
+}
+
+test "of two who fit a newcomer, the one who has waited longer is matched" with scenarios {
+  with_lobby([], () => {
+    _ = send("a", "join ann 1450\n")
+    _ = send("b", "join bob 1501\n")
+    expect send("c", "join cat 1500\n").contains("matched 1 ann:1450 cat:1500\n")
+  })
+}
+
+test "players who join at once each get one seat, in a full match" with scenarios {
+  with_lobby(["--size", "3"], () => {
+    _ = simulate(only: [], () => tasks.map_index(7, i => send("c{i}", "join p{i} 1500\n")))
+    places = List.filled_by(7, i => {
+      _ = receive("c{i}")
+      send("c{i}", "status\n")
+    })
+
+    expect places.count(place => place.starts_with("seated 1 ")) == 3
+    expect places.count(place => place.starts_with("seated 2 ")) == 3
+    expect places.count(place => place.starts_with("queued ")) == 1
+  })
+}
+
+test "a player who leaves a match gives up their seat at once" with scenarios {
+  with_lobby([], () => {
+    _ = match_ann_and_bob()
+    expect send("a", "leave\nstatus\n") == "left\nidle\n"
+    expect send("b", "status\n") == "released ann\nseated 1 bob:1520\n"
   })
 }

@@ -1,5 +1,6 @@
 // What the lobby has to say. Its rules only collect this, and leave the sending to the hub.
-import ./players { Band, ClientId, Player }
+import ./players { Band, ClientId, Name, Player }
+import ./tokens { MatchId, Token }
 
 pub table Refusal | explanation: Str {
   bad_command     | "the commands are join, status and leave"
@@ -10,7 +11,19 @@ pub table Refusal | explanation: Str {
   not_joined      | "join first"
 }
 
-pub type Notice = welcome | idle | queued(Player) | widened(Band) | left | refused(Refusal)
+pub data Roster { match_id: MatchId, players: List<Player> }
+
+pub type Notice =
+  | welcome
+  | idle
+  | queued(Player)
+  | widened(Band)
+  | matched(Roster)
+  | seated(Roster)
+  | token(Token)
+  | released(Name)
+  | left
+  | refused(Refusal)
 
 pub type Report { pub readonly notices: List<(ClientId, Notice)> = [] }
 

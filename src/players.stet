@@ -16,4 +16,6 @@ pub type Band = Int where 0 <= it <= max_rating
 
 pub data Player { name: Name, rating: Rating, band: Band }
 
+pub fn Player.is_named(self, name: Str) -> Bool { @name.equals_no_case_ascii(name) }
+
 fn is_in_names(byte: u8) -> Bool { byte is 'a'..='z' | 'A'..='Z' | '0'..='9' | '_' | '-' }

@@ -1,5 +1,5 @@
 // The lines that clients send and receive.
-import ./notices { Notice, Refusal }
+import ./notices { Notice, Refusal, Roster }
 import ./players { Name, Rating }
 
 pub type Command = join(name: Name, rating: Rating) | status | leave
@@ -27,7 +27,16 @@ pub fn format_notice(notice: Notice) -> Text {
     :idle => "idle"
     :queued(player) => "queued {player.name} {player.rating} band {player.band}"
     :widened(band) => "band {band}"
+    :matched(roster) => "matched {format_roster(roster)}"
+    :seated(roster) => "seated {format_roster(roster)}"
+    :token(token) => "token {token.spell_out()}"
+    :released(name) => "released {name}"
     :left => "left"
     :refused(refusal) => "error {refusal.name} {refusal.explanation}"
   }
+}
+
+fn format_roster(roster: Roster) -> Text {
+  entries = roster.players.map(player => "{player.name}:{player.rating}")
+  "{roster.match_id} {entries.sorted().join(" ")}"
 }

@@ -1,10 +1,16 @@
 // What the operator chooses for a lobby, and the band that a wait earns.
 import ./players { Band }
 
+pub type MatchSize = Int where 2 <= it <= 32
 pub type Interval = Duration where it >= 1ms
 
-pub data Rules { initial_band: Band, widen_by: Band, widen_every: Interval, max_band: Band }
-  where initial_band <= max_band
+pub data Rules {
+  match_size: MatchSize,
+  initial_band: Band,
+  widen_by: Band,
+  widen_every: Interval,
+  max_band: Band,
+} where initial_band <= max_band
 
 pub fn Rules.band_after(self, waited: Duration) -> Band {
   claim @initial_band <= result <= @max_band

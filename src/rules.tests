@@ -1,4 +1,10 @@
-const usual = Rules { initial_band: 50, widen_by: 40, widen_every: 5s, max_band: 150 }
+const usual = Rules {
+  match_size: 2,
+  initial_band: 50,
+  widen_by: 40,
+  widen_every: 5s,
+  max_band: 150,
+}
 
 test "a band widens at each whole interval, and stops at the ceiling" {
   waits = [0s, 4999ms, 5s, 9999ms, 10s, 15s, 1000h]
