@@ -1,7 +1,7 @@
 // What all connections share: the lobby, and the text that each client has yet to be sent.
 import tasks
 import ./lobby { Lobby }
-import ./notices { Report }
+import ./notices { Notice, Report }
 import ./players { ClientId }
 import ./protocol { Command }
 import ./rules { Rules }
@@ -34,18 +34,16 @@ pub fn State.connect(edit self) -> ClientId {
 }
 
 pub fn State.receive(edit self, client: ClientId, line: [u8]) {
-  var report = Report.new(), is_stranger = false
+  if @outboxes.get(client) is some(outbox) and outbox.is_last { return }
+
+  var report = Report.new()
   {
     if protocol.parse_command(line) is some(command) { @run(edit report, client, command) }
   } catch refusal {
     report.tell(client, :refused(refusal))
-
-    // It may be speaking some other protocol. But a typo shouldn't cost a player their place.
-    is_stranger = refusal is :bad_command and not @lobby.has_joined(client)
   }
 
   @deliver(report)
-  if is_stranger and edit @outboxes.get(client) is some(outbox) { outbox.is_last = true }
 }
 
 pub fn State.has_output(self, client: ClientId) -> Bool {
@@ -61,7 +59,7 @@ pub fn State.take_output(edit self, client: ClientId) -> (Outbox, Bool) {
 pub fn State.disconnect(edit self, client: ClientId) {
   @outboxes.swap_remove(client)
   var report = Report.new()
-  @lobby.disconnect(edit report, client)
+  @lobby.disconnect(edit report, client, Clock.monotonic())
   @deliver(report)
 }
 
@@ -74,6 +72,7 @@ pub fn State.tick(edit self) {
 fn State.run(edit self, edit report: Report, client: ClientId, command: Command) {
   match command {
     :join(name, rating) => @lobby.join(edit report, client, name, rating, Clock.monotonic())
+    :resume(token) => @lobby.resume(edit report, client, token, Clock.monotonic())
     :status => @lobby.tell_status(edit report, client)
     :leave => @lobby.leave(edit report, client)
   }
@@ -85,7 +84,14 @@ fn State.deliver(edit self, report: Report) {
     if outbox.is_last { continue }
 
     outbox.text.add("{protocol.format_notice(notice)}\n")
-    outbox.is_last = outbox.text.size > max_outbox_size
+    outbox.is_last = outbox.text.size > max_outbox_size or ends_connection(notice, @lobby, client)
     output_signal(client).wake_all()
   }
+}
+
+// A stranger who sends nonsense may be speaking some other protocol, or guessing at tokens. But a
+// typo shouldn't cost a player their place.
+fn ends_connection(notice: Notice, lobby: Lobby, client: ClientId) -> Bool {
+  notice is :replaced
+    or (notice is :refused(:bad_command | :bad_token) and not lobby.has_joined(client))
 }

@@ -4,7 +4,7 @@ import ./matches { Match }
 import ./notices { Refusal, Report }
 import ./players { ClientId, Name, Player, Rating }
 import ./rules { Rules }
-import ./tokens { MatchId, Serial }
+import ./tokens { MatchId, Serial, Token }
 
 data Waiter { player: Player, joined_at: MonotonicTime }
 
@@ -51,6 +51,18 @@ pub fn Lobby.join(
   @try_to_match(edit report, client)
 }
 
+pub fn Lobby.resume(
+  edit self,
+  edit report: Report,
+  client: ClientId,
+  token: Token,
+  now: MonotonicTime,
+) {
+  if @has_joined(client) { fail Refusal.already_joined }
+  edit game = @matches.get(token.match_id) else fail Refusal.bad_token
+  game.resume(edit report, client, token, now)
+}
+
 pub fn Lobby.tell_status(self, edit report: Report, client: ClientId) {
   if @queue.get(client) is some(waiter) { return report.tell(client, :queued(waiter.player)) }
   (id, _) = @seat_of(client) else return report.tell(client, :idle)
@@ -59,18 +71,23 @@ pub fn Lobby.tell_status(self, edit report: Report, client: ClientId) {
 
 pub fn Lobby.leave(edit self, edit report: Report, client: ClientId) {
   if not @has_joined(client) { fail Refusal.not_joined }
-  @disconnect(edit report, client)
   report.tell(client, :left)
-}
-
-pub fn Lobby.disconnect(edit self, edit report: Report, client: ClientId) {
   (id, serial) = @seat_of(client) else return @dequeue([client])
   @matches[id].release(edit report, serial)
   if @matches[id].seats.is_empty() { @matches.swap_remove(id) }
 }
 
+// A seat is held for the grace period, but a place in the queue isn't.
+pub fn Lobby.disconnect(edit self, edit report: Report, client: ClientId, now: MonotonicTime) {
+  (id, serial) = @seat_of(client) else return @dequeue([client])
+  @matches[id].hold(edit report, serial, now, @rules.grace)
+}
+
 // Does all that the passing of time calls for.
 pub fn Lobby.advance(edit self, edit report: Report, now: MonotonicTime) {
+  for _, edit game in @matches { game.release_expired(edit report, now) }
+  @matches.retain((_, game) => not game.seats.is_empty())
+
   // No match could form before, so any that can now includes a player whose band has widened.
   for client in @widen_bands(edit report, now) { @try_to_match(edit report, client) }
 }

@@ -15,6 +15,7 @@ data Options is cli.Cli {
   widen_by: Band = 50,         // how much a waiting player's band widens at a time
   widen_every: Interval = 5s,  // how often it widens
   max_band: Band = 400,        // the ceiling on a band
+  grace: Interval = 30s,       // how long a seat is held after its connection drops
 } where band <= max_band, "--band is above --max-band"
 
 fn Options.rules(self) -> Rules {
@@ -24,6 +25,7 @@ fn Options.rules(self) -> Rules {
     widen_by: @widen_by,
     widen_every: @widen_every,
     max_band: @max_band,
+    grace: @grace,
   }
 }
 

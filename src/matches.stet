@@ -1,11 +1,16 @@
 // One match, and who has each of its seats.
 import ./grouping { within_bands }
-import ./notices { Notice, Report, Roster }
+import ./notices { Member, Notice, Refusal, Report, Roster }
 import ./players { ClientId, Player }
-import ./tokens { Fingerprint, MatchId, Serial }
+import ./tokens { Fingerprint, MatchId, Serial, Token }
+
+pub type Occupant = present(ClientId) | held(until: MonotonicTime)
 
 // The player's band is the one that they had when they were seated.
-pub data Seat { player: Player, fingerprint: Fingerprint, client: ClientId }
+pub data Seat { player: Player, fingerprint: Fingerprint, occupant: Occupant }
+
+// The grace period ends at `until`, and doesn't include it.
+fn Seat.has_expired(self, now: MonotonicTime) -> Bool { @occupant is :held(until) and until <= now }
 
 pub type Match {
   pub readonly id: MatchId,
@@ -23,13 +28,17 @@ pub fn Match.players(self) -> List<Player> { @seats.map((_, seat) => seat.player
 
 pub fn Match.seat_of(self, client: ClientId) -> Serial? {
   for serial, seat in @seats {
-    if seat.client == client { return serial }
+    if seat.occupant == :present(client) { return serial }
   }
 
   none
 }
 
-pub fn Match.roster(self) -> Roster { Roster { match_id: @id, players: @players() } }
+pub fn Match.roster(self) -> Roster {
+  members =
+    @seats.map((_, seat) => Member { player: seat.player, is_held: seat.occupant is :held(_) })
+  Roster { match_id: @id, members }
+}
 
 pub fn Match.seat_all(edit self, edit report: Report, newcomers: [(ClientId, Player)]) {
   proved require every a in newcomers {
@@ -41,10 +50,53 @@ pub fn Match.seat_all(edit self, edit report: Report, newcomers: [(ClientId, Pla
   }
 
   var roster = @roster()
-  for (_, player) in newcomers { roster.players.push(player) }
+  for (_, player) in newcomers { roster.members.push(Member { player }) }
   for (client, player) in newcomers {
     report.tell(client, :matched(roster))
     @give_seat(edit report, client, player)
+  }
+}
+
+pub fn Match.hold(
+  edit self,
+  edit report: Report,
+  serial: Serial,
+  now: MonotonicTime,
+  grace: Duration,
+) {
+  edit seat = @seats.get(serial) else panic("only a seat of this match is held")
+  seat.occupant = :held(now + grace)
+  @tell_all(edit report, :dropped(seat.player.name, grace))
+}
+
+// Exchanges a token for its seat and a new token. If the seat still has a connection, that one
+// loses it, since it may have died without the lobby noticing.
+pub fn Match.resume(
+  edit self,
+  edit report: Report,
+  client: ClientId,
+  token: Token,
+  now: MonotonicTime,
+) {
+  seat = @seats.get(token.serial) else fail Refusal.bad_token
+  if seat.fingerprint != token.fingerprint or seat.has_expired(now) { fail Refusal.bad_token }
+
+  @seats.swap_remove(token.serial)
+  match seat.occupant {
+    :present(previous) => report.tell(previous, :replaced)
+    :held(_) => @tell_all(edit report, :returned(seat.player.name))
+  }
+
+  var roster = @roster()
+  roster.members.push(Member { player: seat.player })
+  report.tell(client, :resumed(roster))
+  @give_seat(edit report, client, seat.player)
+}
+
+pub fn Match.release_expired(edit self, edit report: Report, now: MonotonicTime) {
+  if not @seats.any((_, seat) => seat.has_expired(now)) { return }
+  for serial in @seats.keys() {
+    if @seats.get(serial) is some(seat) and seat.has_expired(now) { @release(edit report, serial) }
   }
 }
 
@@ -59,10 +111,17 @@ fn Match.give_seat(edit self, edit report: Report, client: ClientId, player: Pla
 
   @tokens_issued += 1
   token = tokens.mint(@id, @tokens_issued)
-  @seats[@tokens_issued] = Seat { player, fingerprint: token.fingerprint, client }
+  @seats[@tokens_issued] = Seat {
+    player,
+    fingerprint: token.fingerprint,
+    occupant: :present(client),
+  }
+
   report.tell(client, :token(token))
 }
 
 fn Match.tell_all(self, edit report: Report, notice: Notice) {
-  for _, seat in @seats { report.tell(seat.client, copy notice) }
+  for _, seat in @seats {
+    if seat.occupant is :present(client) { report.tell(client, copy notice) }
+  }
 }

@@ -3,15 +3,17 @@ import ./players { Band, ClientId, Name, Player }
 import ./tokens { MatchId, Token }
 
 pub table Refusal | explanation: Str {
-  bad_command     | "the commands are join, status and leave"
+  bad_command     | "the commands are join, resume, status and leave"
   bad_name        | "a name is 1 to 20 letters, digits, _ or -"
   bad_rating      | "a rating is a whole number from 0 to 100000"
+  bad_token       | "that token is unknown, used or expired"
   name_taken      | "another player has that name"
   already_joined  | "leave first"
   not_joined      | "join first"
 }
 
-pub data Roster { match_id: MatchId, players: List<Player> }
+pub data Member { player: Player, is_held: Bool = false }
+pub data Roster { match_id: MatchId, members: List<Member> }
 
 pub type Notice =
   | welcome
@@ -21,6 +23,10 @@ pub type Notice =
   | matched(Roster)
   | seated(Roster)
   | token(Token)
+  | dropped(Name, grace: Duration)
+  | resumed(Roster)
+  | returned(Name)
+  | replaced
   | released(Name)
   | left
   | refused(Refusal)

@@ -1,8 +1,9 @@
 // The lines that clients send and receive.
 import ./notices { Notice, Refusal, Roster }
 import ./players { Name, Rating }
+import ./tokens { Token }
 
-pub type Command = join(name: Name, rating: Rating) | status | leave
+pub type Command = join(name: Name, rating: Rating) | resume(Token) | status | leave
 
 // Returns none for a blank line. A refusal never repeats the line, which might hold a token.
 pub fn parse_command(line: [u8]) -> Command? fails Refusal {
@@ -13,6 +14,7 @@ pub fn parse_command(line: [u8]) -> Command? fails Refusal {
       Name.of(name) else fail Refusal.bad_name,
       parse_rating(rating) else fail Refusal.bad_rating,
     )
+    ["resume", token] => :resume(tokens.parse(token) else fail Refusal.bad_token)
     ["status"] => :status
     ["leave"] => :leave
     else => fail Refusal.bad_command
@@ -23,13 +25,17 @@ fn parse_rating(word: Str) -> Rating? { Rating.of(try word.parse_digits(10)) }
 
 pub fn format_notice(notice: Notice) -> Text {
   match notice {
-    :welcome => "welcome send join NAME RATING"
+    :welcome => "welcome send join NAME RATING, or resume TOKEN"
     :idle => "idle"
     :queued(player) => "queued {player.name} {player.rating} band {player.band}"
     :widened(band) => "band {band}"
     :matched(roster) => "matched {format_roster(roster)}"
     :seated(roster) => "seated {format_roster(roster)}"
     :token(token) => "token {token.spell_out()}"
+    :dropped(name, grace) => "dropped {name} held {grace}"
+    :resumed(roster) => "resumed {format_roster(roster)}"
+    :returned(name) => "returned {name}"
+    :replaced => "bye replaced"
     :released(name) => "released {name}"
     :left => "left"
     :refused(refusal) => "error {refusal.name} {refusal.explanation}"
@@ -37,6 +43,9 @@ pub fn format_notice(notice: Notice) -> Text {
 }
 
 fn format_roster(roster: Roster) -> Text {
-  entries = roster.players.map(player => "{player.name}:{player.rating}")
+  entries = roster.members.map(member => {
+    "{member.player.name}:{member.player.rating}{if member.is_held { ":held" } else { "" }}"
+  })
+
   "{roster.match_id} {entries.sorted().join(" ")}"
 }

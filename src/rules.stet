@@ -10,6 +10,7 @@ pub data Rules {
   widen_by: Band,
   widen_every: Interval,
   max_band: Band,
+  grace: Interval,
 } where initial_band <= max_band
 
 pub fn Rules.band_after(self, waited: Duration) -> Band {

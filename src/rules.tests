@@ -4,6 +4,7 @@ const usual = Rules {
   widen_by: 40,
   widen_every: 5s,
   max_band: 150,
+  grace: 30s,
 }
 
 test "a band widens at each whole interval, and stops at the ceiling" {
