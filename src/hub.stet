@@ -74,7 +74,7 @@ fn State.run(edit self, edit report: Report, client: ClientId, command: Command)
     :join(name, rating) => @lobby.join(edit report, client, name, rating, Clock.monotonic())
     :resume(token) => @lobby.resume(edit report, client, token, Clock.monotonic())
     :status => @lobby.tell_status(edit report, client)
-    :leave => @lobby.leave(edit report, client)
+    :leave => @lobby.leave(edit report, client, Clock.monotonic())
   }
 }
 

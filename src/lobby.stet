@@ -69,11 +69,11 @@ pub fn Lobby.tell_status(self, edit report: Report, client: ClientId) {
   report.tell(client, :seated(@matches[id].roster()))
 }
 
-pub fn Lobby.leave(edit self, edit report: Report, client: ClientId) {
+pub fn Lobby.leave(edit self, edit report: Report, client: ClientId, now: MonotonicTime) {
   if not @has_joined(client) { fail Refusal.not_joined }
   report.tell(client, :left)
   (id, serial) = @seat_of(client) else return @dequeue([client])
-  @matches[id].release(edit report, serial)
+  @matches[id].release(edit report, serial, now)
   if @matches[id].seats.is_empty() { @matches.swap_remove(id) }
 }
 
@@ -85,11 +85,17 @@ pub fn Lobby.disconnect(edit self, edit report: Report, client: ClientId, now: M
 
 // Does all that the passing of time calls for.
 pub fn Lobby.advance(edit self, edit report: Report, now: MonotonicTime) {
+  widened = @widen_bands(edit report, now)
   for _, edit game in @matches { game.release_expired(edit report, now) }
+  for id in @matches.keys() { @try_to_refill(edit report, id) }
+  for _, edit game in @matches {
+    if game.is_due_to_cancel(now, @rules.refill_wait) { game.cancel(edit report) }
+  }
+
   @matches.retain((_, game) => not game.seats.is_empty())
 
   // No match could form before, so any that can now includes a player whose band has widened.
-  for client in @widen_bands(edit report, now) { @try_to_match(edit report, client) }
+  for client in widened { @try_to_match(edit report, client) }
 }
 
 // Returns the clients whose bands changed.
@@ -118,6 +124,16 @@ fn Lobby.try_to_match(edit self, edit report: Report, client: ClientId) {
   var game = Match.new(@matches_formed)
   game.seat_all(edit report, group)
   @matches[@matches_formed] = game
+}
+
+// Fills all of a match's empty seats or none, so that nobody gives up their place in the queue for
+// a match that's then cancelled for want of another.
+fn Lobby.try_to_refill(edit self, edit report: Report, id: MatchId) {
+  game = @matches.get(id) else return
+  if not game.wants_refill() { return }
+  group = @pick_waiters(game.players(), @rules.match_size - game.seats.size) else return
+  @dequeue(group.map(member => member.0))
+  @matches[id].seat_all(edit report, group)
 }
 
 // Picks waiting players who fit with `core` and with each other, and favors the longest waits.

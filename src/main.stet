@@ -4,7 +4,7 @@ import tasks
 import server/listener
 import ./hub { Hub }
 import ./players { Band }
-import ./rules { Interval, MatchSize, Rules }
+import ./rules { Interval, MatchSize, Rules, Wait }
 import ./talk
 
 // A game lobby that matches players by rating.
@@ -16,6 +16,7 @@ data Options is cli.Cli {
   widen_every: Interval = 5s,  // how often it widens
   max_band: Band = 400,        // the ceiling on a band
   grace: Interval = 30s,       // how long a seat is held after its connection drops
+  refill_wait: Wait = 15s,     // how long a match waits for a replacement before it's cancelled
 } where band <= max_band, "--band is above --max-band"
 
 fn Options.rules(self) -> Rules {
@@ -26,6 +27,7 @@ fn Options.rules(self) -> Rules {
     widen_every: @widen_every,
     max_band: @max_band,
     grace: @grace,
+    refill_wait: @refill_wait,
   }
 }
 

@@ -265,3 +265,58 @@ test "after grace the seat and the name are released" with scenarios {
     expect send("a3", "join ann 900\n") == "queued ann 900 band 50\n"
   })
 }
+
+test "a released seat goes to a waiting player who fits, and the old token is dead" with scenarios {
+  with_lobby(["--widen-by", "0"], () => {
+    (token, _) = match_ann_and_bob()
+    close("a")
+    _ = send("d", "join dan 1460\n")
+    _ = send("c", "join cat 1570\n")
+    wait(28s)
+    expect receive("c") == ""
+
+    wait(2s)
+    expect cut_token(receive("c")).0 == "matched 1 bob:1520 cat:1570\n"
+    expect receive("b") == "dropped ann held 30s\nreleased ann\nrefilled 1 bob:1520 cat:1570\n"
+    expect is_error(send("a2", "resume {token}\n"), "bad_token")
+    wait(20s)
+    expect receive("b") == "" and receive("d") == ""
+  })
+}
+
+test "a match that nobody refills is cancelled, and its players may join again" with scenarios {
+  with_lobby([], () => {
+    (_, token) = match_ann_and_bob()
+    _ = send("a", "leave\n")
+    wait(14s)
+    expect receive("b") == "released ann\n"
+    wait(1s)
+    expect receive("b") == "cancelled 1\n"
+    expect is_error(send("b2", "resume {token}\n"), "bad_token")
+    expect send("b", "join bob 1520\n") == "queued bob 1520 band 50\n"
+  })
+}
+
+test "a match isn't cancelled or refilled around a player who is away" with scenarios {
+  with_lobby(["--widen-by", "0"], () => {
+    (_, token) = match_ann_and_bob()
+    close("b")
+    _ = send("a", "leave\n")
+    _ = send("c", "join cat 1520\n")
+    wait(25s)
+    expect receive("c") == ""
+    expect send("b2", "resume {token}\n").starts_with("resumed 1 bob:1520\n")
+    expect receive("c").starts_with("matched 1 bob:1520 cat:1520\n")
+  })
+}
+
+test "two empty seats are refilled together" with scenarios {
+  with_lobby(["--size", "3"], () => {
+    for name in ["ann", "bob", "cat"] { _ = send(name, "join {name} 1500\n") }
+    for name in ["ann", "bob"] { _ = send(name, "leave\n") }
+    _ = send("dan", "join dan 1500\n")
+    expect receive("dan") == ""
+    _ = send("eve", "join eve 1500\n")
+    expect receive("dan").starts_with("matched 1 cat:1500 dan:1500 eve:1500\n")
+  })
+}

@@ -12,10 +12,14 @@ pub data Seat { player: Player, fingerprint: Fingerprint, occupant: Occupant }
 // The grace period ends at `until`, and doesn't include it.
 fn Seat.has_expired(self, now: MonotonicTime) -> Bool { @occupant is :held(until) and until <= now }
 
+// A match is short-handed from when a seat is released until it's refilled.
+pub type Phase = full | short_handed(since: MonotonicTime)
+
 pub type Match {
   pub readonly id: MatchId,
   pub readonly seats: Map<Serial, Seat> = Map(),  // Each is under the serial of its token.
   pub readonly tokens_issued: Int = 0,
+  phase: Phase = :full,
 }
   claim @tokens_issued >= 0 and every serial, _ in @seats { serial <= @tokens_issued }
   claim every _, a in @seats {
@@ -40,6 +44,19 @@ pub fn Match.roster(self) -> Roster {
   Roster { match_id: @id, members }
 }
 
+// Nobody is taken out of the queue to join players who are all away.
+pub fn Match.wants_refill(self) -> Bool {
+  @phase is :short_handed(_) and @seats.any((_, seat) => seat.occupant is :present(_))
+}
+
+// A held seat puts the cancellation off, or its player would lose it before their grace had ended.
+pub fn Match.is_due_to_cancel(self, now: MonotonicTime, refill_wait: Duration) -> Bool {
+  @phase is :short_handed(since)
+    and now - since >= refill_wait
+    and @seats.all((_, seat) => seat.occupant is :present(_))
+}
+
+// The newcomers have to fill every empty seat.
 pub fn Match.seat_all(edit self, edit report: Report, newcomers: [(ClientId, Player)]) {
   proved require every a in newcomers {
     every b in newcomers { within_bands(a.1, b.1) }
@@ -51,6 +68,8 @@ pub fn Match.seat_all(edit self, edit report: Report, newcomers: [(ClientId, Pla
 
   var roster = @roster()
   for (_, player) in newcomers { roster.members.push(Member { player }) }
+  @tell_all(edit report, :refilled(roster))
+  @phase = :full
   for (client, player) in newcomers {
     report.tell(client, :matched(roster))
     @give_seat(edit report, client, player)
@@ -96,13 +115,21 @@ pub fn Match.resume(
 pub fn Match.release_expired(edit self, edit report: Report, now: MonotonicTime) {
   if not @seats.any((_, seat) => seat.has_expired(now)) { return }
   for serial in @seats.keys() {
-    if @seats.get(serial) is some(seat) and seat.has_expired(now) { @release(edit report, serial) }
+    if @seats.get(serial) is some(seat) and seat.has_expired(now) {
+      @release(edit report, serial, now)
+    }
   }
 }
 
-pub fn Match.release(edit self, edit report: Report, serial: Serial) {
+pub fn Match.release(edit self, edit report: Report, serial: Serial, now: MonotonicTime) {
   seat = @seats.swap_remove(serial) else panic("only a seat of this match is released")
   @tell_all(edit report, :released(seat.player.name))
+  if @phase is :full { @phase = :short_handed(now) }
+}
+
+pub fn Match.cancel(edit self, edit report: Report) {
+  @tell_all(edit report, :cancelled(@id))
+  @seats.clear()
 }
 
 // Every token is made here, and is handed straight to the client who gets its seat.

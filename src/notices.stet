@@ -28,6 +28,8 @@ pub type Notice =
   | returned(Name)
   | replaced
   | released(Name)
+  | refilled(Roster)
+  | cancelled(MatchId)
   | left
   | refused(Refusal)
 

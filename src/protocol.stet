@@ -37,6 +37,8 @@ pub fn format_notice(notice: Notice) -> Text {
     :returned(name) => "returned {name}"
     :replaced => "bye replaced"
     :released(name) => "released {name}"
+    :refilled(roster) => "refilled {format_roster(roster)}"
+    :cancelled(id) => "cancelled {id}"
     :left => "left"
     :refused(refusal) => "error {refusal.name} {refusal.explanation}"
   }

@@ -3,6 +3,7 @@ import ./players { Band }
 
 pub type MatchSize = Int where 2 <= it <= 32
 pub type Interval = Duration where it >= 1ms
+pub type Wait = Duration where it >= 0s
 
 pub data Rules {
   match_size: MatchSize,
@@ -11,6 +12,7 @@ pub data Rules {
   widen_every: Interval,
   max_band: Band,
   grace: Interval,
+  refill_wait: Wait,
 } where initial_band <= max_band
 
 pub fn Rules.band_after(self, waited: Duration) -> Band {

@@ -5,6 +5,7 @@ const usual = Rules {
   widen_every: 5s,
   max_band: 150,
   grace: 30s,
+  refill_wait: 15s,
 }
 
 test "a band widens at each whole interval, and stops at the ceiling" {
