@@ -73,6 +73,7 @@ fn State.run(edit self, edit report: Report, client: ClientId, command: Command)
   match command {
     :join(name, rating) => @lobby.join(edit report, client, name, rating, Clock.monotonic())
     :resume(token) => @lobby.resume(edit report, client, token, Clock.monotonic())
+    :done => @lobby.finish(edit report, client)
     :status => @lobby.tell_status(edit report, client)
     :leave => @lobby.leave(edit report, client, Clock.monotonic())
   }

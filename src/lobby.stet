@@ -77,6 +77,14 @@ pub fn Lobby.leave(edit self, edit report: Report, client: ClientId, now: Monoto
   if @matches[id].seats.is_empty() { @matches.swap_remove(id) }
 }
 
+// Leaves a match whose game has ended, so that nobody is seated in the player's place.
+pub fn Lobby.finish(edit self, edit report: Report, client: ClientId) {
+  (id, serial) = @seat_of(client) else fail Refusal.not_seated
+  report.tell(client, :left)
+  @matches[id].finish(edit report, serial)
+  if @matches[id].seats.is_empty() { @matches.swap_remove(id) }
+}
+
 // A seat is held for the grace period, but a place in the queue isn't.
 pub fn Lobby.disconnect(edit self, edit report: Report, client: ClientId, now: MonotonicTime) {
   (id, serial) = @seat_of(client) else return @dequeue([client])

@@ -320,3 +320,19 @@ test "two empty seats are refilled together" with scenarios {
     expect receive("dan").starts_with("matched 1 cat:1500 dan:1500 eve:1500\n")
   })
 }
+
+test "a finished match is neither refilled nor cancelled, and still holds seats" with scenarios {
+  with_lobby(["--widen-by", "0"], () => {
+    (_, token) = match_ann_and_bob()
+    expect send("a", "done\n") == "left\n"
+    expect is_error(send("a", "done\n"), "not_seated")
+    _ = send("a", "join ann 1500\n")
+    wait(20s)
+    expect receive("a") == ""
+    expect receive("b") == "finished ann\n"
+
+    close("b")
+    expect send("b2", "resume {token}\n").starts_with("resumed 1 bob:1520\n")
+    expect send("b2", "done\njoin bob 1520\n").contains("matched 2 ann:1500 bob:1520\n")
+  })
+}

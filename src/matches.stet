@@ -12,8 +12,9 @@ pub data Seat { player: Player, fingerprint: Fingerprint, occupant: Occupant }
 // The grace period ends at `until`, and doesn't include it.
 fn Seat.has_expired(self, now: MonotonicTime) -> Bool { @occupant is :held(until) and until <= now }
 
-// A match is short-handed from when a seat is released until it's refilled.
-pub type Phase = full | short_handed(since: MonotonicTime)
+// A match is short-handed from when a seat is released until it's refilled. Once a player says
+// that the game is over, it's neither refilled nor cancelled, and lasts until its last seat goes.
+pub type Phase = full | short_handed(since: MonotonicTime) | over
 
 pub type Match {
   pub readonly id: MatchId,
@@ -125,6 +126,12 @@ pub fn Match.release(edit self, edit report: Report, serial: Serial, now: Monoto
   seat = @seats.swap_remove(serial) else panic("only a seat of this match is released")
   @tell_all(edit report, :released(seat.player.name))
   if @phase is :full { @phase = :short_handed(now) }
+}
+
+pub fn Match.finish(edit self, edit report: Report, serial: Serial) {
+  seat = @seats.swap_remove(serial) else panic("only a seat of this match finishes")
+  @tell_all(edit report, :finished(seat.player.name))
+  @phase = :over
 }
 
 pub fn Match.cancel(edit self, edit report: Report) {

@@ -3,13 +3,14 @@ import ./players { Band, ClientId, Name, Player }
 import ./tokens { MatchId, Token }
 
 pub table Refusal | explanation: Str {
-  bad_command     | "the commands are join, resume, status and leave"
+  bad_command     | "the commands are join, resume, status, leave and done"
   bad_name        | "a name is 1 to 20 letters, digits, _ or -"
   bad_rating      | "a rating is a whole number from 0 to 100000"
   bad_token       | "that token is unknown, used or expired"
   name_taken      | "another player has that name"
   already_joined  | "leave first"
   not_joined      | "join first"
+  not_seated      | "you aren't in a match"
 }
 
 pub data Member { player: Player, is_held: Bool = false }
@@ -30,6 +31,7 @@ pub type Notice =
   | released(Name)
   | refilled(Roster)
   | cancelled(MatchId)
+  | finished(Name)
   | left
   | refused(Refusal)
 

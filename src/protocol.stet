@@ -3,7 +3,7 @@ import ./notices { Notice, Refusal, Roster }
 import ./players { Name, Rating }
 import ./tokens { Token }
 
-pub type Command = join(name: Name, rating: Rating) | resume(Token) | status | leave
+pub type Command = join(name: Name, rating: Rating) | resume(Token) | status | leave | done
 
 // Returns none for a blank line. A refusal never repeats the line, which might hold a token.
 pub fn parse_command(line: [u8]) -> Command? fails Refusal {
@@ -17,6 +17,7 @@ pub fn parse_command(line: [u8]) -> Command? fails Refusal {
     ["resume", token] => :resume(tokens.parse(token) else fail Refusal.bad_token)
     ["status"] => :status
     ["leave"] => :leave
+    ["done"] => :done
     else => fail Refusal.bad_command
   }
 }
@@ -39,6 +40,7 @@ pub fn format_notice(notice: Notice) -> Text {
     :released(name) => "released {name}"
     :refilled(roster) => "refilled {format_roster(roster)}"
     :cancelled(id) => "cancelled {id}"
+    :finished(name) => "finished {name}"
     :left => "left"
     :refused(refusal) => "error {refusal.name} {refusal.explanation}"
   }
