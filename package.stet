@@ -8,3 +8,4 @@ limits src/main.stet
   only src/matches may use src/tokens.mint
   only src/protocol may use src/tokens.Token.spell_out
   only src/hub may use src/protocol.format_notice
+  only src/main, src/journal may use Log

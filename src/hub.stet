@@ -1,5 +1,6 @@
 // What all connections share: the lobby, and the text that each client has yet to be sent.
 import tasks
+import ./journal
 import ./lobby { Lobby }
 import ./notices { Notice, Report }
 import ./players { ClientId }
@@ -41,6 +42,7 @@ pub fn State.receive(edit self, client: ClientId, line: [u8]) {
     if protocol.parse_command(line) is some(command) { @run(edit report, client, command) }
   } catch refusal {
     report.tell(client, :refused(refusal))
+    if refusal is :bad_token { report.log(:token_refused) }
   }
 
   @deliver(report)
@@ -80,6 +82,7 @@ fn State.run(edit self, edit report: Report, client: ClientId, command: Command)
 }
 
 fn State.deliver(edit self, report: Report) {
+  for event in report.events { journal.record(event) }
   for (client, notice) in report.notices {
     edit outbox = @outboxes.get(client) else continue
     if outbox.is_last { continue }

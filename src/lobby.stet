@@ -131,6 +131,7 @@ fn Lobby.try_to_match(edit self, edit report: Report, client: ClientId) {
   @matches_formed += 1
   var game = Match.new(@matches_formed)
   game.seat_all(edit report, group)
+  report.log(:formed(game.id, game.players()))
   @matches[@matches_formed] = game
 }
 
@@ -142,6 +143,7 @@ fn Lobby.try_to_refill(edit self, edit report: Report, id: MatchId) {
   group = @pick_waiters(game.players(), @rules.match_size - game.seats.size) else return
   @dequeue(group.map(member => member.0))
   @matches[id].seat_all(edit report, group)
+  report.log(:refilled(id, @matches[id].players()))
 }
 
 // Picks waiting players who fit with `core` and with each other, and favors the longest waits.

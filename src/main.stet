@@ -1,6 +1,7 @@
 import cli
 import net
 import tasks
+import server/config
 import server/listener
 import ./hub { Hub }
 import ./players { Band }
@@ -35,6 +36,7 @@ fn Options.rules(self) -> Rules {
 fn main() {
   options = cli.read<Options>("lobby")
   address = options.listen
+  config.enable_log_timestamps()
   with Hub = hub.new(options.rules()) {
     has_listened = listener.serve(
       address.host,

@@ -336,3 +336,56 @@ test "a finished match is neither refilled nor cancelled, and still holds seats"
     expect send("b2", "done\njoin bob 1520\n").contains("matched 2 ann:1500 bob:1520\n")
   })
 }
+
+test "matches, drops and reconnects are logged" with scenarios {
+  with_lobby([], () => {
+    since = checkpoint()
+    (token, _) = match_ann_and_bob()
+    close("a")
+    wait(1s)
+    _ = send("a2", "resume {token}\n")
+    _ = send("thief", "resume {token}\n")
+    _ = send("a2", "leave\n")
+    _ = send("c", "join cat 1500\n")
+    _ = send("b", "leave\n")
+    wait(16s)
+    expect since.log_lines() == [
+      `info: match formed match=1 players="ann:1500 bob:1520"`,
+      `info: player dropped match=1 player="ann"`,
+      `info: player reconnected match=1 player="ann"`,
+      `warn: token refused`,
+      `info: seat released match=1 player="ann"`,
+      `info: match refilled match=1 players="bob:1520 cat:1500"`,
+      `info: seat released match=1 player="bob"`,
+      `info: match cancelled match=1`,
+    ]
+  })
+}
+
+test "a token reaches neither the log nor anyone else, wherever it's typed" with scenarios {
+  with_lobby([], () => {
+    since = checkpoint()
+    (token, _) = match_ann_and_bob()
+    secret = token.cut_last('-').1 else panic("a token ends with its secret")
+    lines = [
+      token,
+      "join {secret} 1500",
+      "join cat {token}",
+      "resume {token} now",
+      "resume 9{token}",
+    ]
+
+    var heard = ""
+    for at, line in lines {
+      heard += send("a", "{line}\n") + send("stranger{at}", "{line}\n")
+    }
+
+    close("a")
+    heard += send("a2", "resume {token}\n") + send("thief", "resume {token}\n")
+    heard += send("b", "status\n")
+
+    expect heard.contains("resumed 1 ") and since.places_reached("ann") == [:log]
+    expect not heard.contains(secret)
+    expect since.places_reached(secret) == [] and not since.output().contains(secret)
+  })
+}

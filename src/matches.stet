@@ -86,6 +86,7 @@ pub fn Match.hold(
 ) {
   edit seat = @seats.get(serial) else panic("only a seat of this match is held")
   seat.occupant = :held(now + grace)
+  report.log(:dropped(@id, seat.player.name))
   @tell_all(edit report, :dropped(seat.player.name, grace))
 }
 
@@ -102,6 +103,7 @@ pub fn Match.resume(
   if seat.fingerprint != token.fingerprint or seat.has_expired(now) { fail Refusal.bad_token }
 
   @seats.swap_remove(token.serial)
+  report.log(:reconnected(@id, seat.player.name))
   match seat.occupant {
     :present(previous) => report.tell(previous, :replaced)
     :held(_) => @tell_all(edit report, :returned(seat.player.name))
@@ -124,17 +126,20 @@ pub fn Match.release_expired(edit self, edit report: Report, now: MonotonicTime)
 
 pub fn Match.release(edit self, edit report: Report, serial: Serial, now: MonotonicTime) {
   seat = @seats.swap_remove(serial) else panic("only a seat of this match is released")
+  report.log(:released(@id, seat.player.name))
   @tell_all(edit report, :released(seat.player.name))
   if @phase is :full { @phase = :short_handed(now) }
 }
 
 pub fn Match.finish(edit self, edit report: Report, serial: Serial) {
   seat = @seats.swap_remove(serial) else panic("only a seat of this match finishes")
+  report.log(:finished(@id, seat.player.name))
   @tell_all(edit report, :finished(seat.player.name))
   @phase = :over
 }
 
 pub fn Match.cancel(edit self, edit report: Report) {
+  report.log(:cancelled(@id))
   @tell_all(edit report, :cancelled(@id))
   @seats.clear()
 }

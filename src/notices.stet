@@ -1,4 +1,5 @@
 // What the lobby has to say. Its rules only collect this, and leave the sending to the hub.
+import ./journal { Event }
 import ./players { Band, ClientId, Name, Player }
 import ./tokens { MatchId, Token }
 
@@ -35,10 +36,15 @@ pub type Notice =
   | left
   | refused(Refusal)
 
-pub type Report { pub readonly notices: List<(ClientId, Notice)> = [] }
+pub type Report {
+  pub readonly notices: List<(ClientId, Notice)> = [],
+  pub readonly events: List<Event> = [],
+}
 
 pub fn Report.new() -> Report { Report {} }
 
 pub fn Report.tell(edit self, client: ClientId, take notice: Notice) {
   @notices.push((client, notice))
 }
+
+pub fn Report.log(edit self, take event: Event) { @events.push(event) }

@@ -1,0 +1,36 @@
+// Writes the log. An Event has no room for a token, or for any text but a player's name.
+import logging
+import ./players { Name, Player }
+import ./tokens { MatchId }
+
+pub type Event =
+  | formed(MatchId, List<Player>)
+  | refilled(MatchId, List<Player>)
+  | cancelled(MatchId)
+  | dropped(MatchId, Name)
+  | reconnected(MatchId, Name)
+  | released(MatchId, Name)
+  | finished(MatchId, Name)
+  | token_refused
+
+pub fn record(event: Event) {
+  match event {
+    :formed(id, members) => log_roster("match formed", id, members)
+    :refilled(id, members) => log_roster("match refilled", id, members)
+    :cancelled(id) => logging.info("match cancelled", [("match", "{id}")])
+    :dropped(id, name) => log_player("player dropped", id, name)
+    :reconnected(id, name) => log_player("player reconnected", id, name)
+    :released(id, name) => log_player("seat released", id, name)
+    :finished(id, name) => log_player("player finished", id, name)
+    :token_refused => logging.warn("token refused")
+  }
+}
+
+fn log_roster(message: LogLine, id: MatchId, members: [Player]) {
+  entries = members.map(player => "{player.name}:{player.rating}").sorted().join(" ")
+  logging.info(message, [("match", "{id}"), ("players", "{entries}")])
+}
+
+fn log_player(message: LogLine, id: MatchId, name: Name) {
+  logging.info(message, [("match", "{id}"), ("player", "{name}")])
+}
