@@ -2,7 +2,9 @@ type Small = Int where 0 <= it <= 12
 type Few = Int where 1 <= it <= 4
 type Crowd = List<(Small, Small)> where it.size <= 9
 
-fn rated(rating: Rating, band: players.Band) -> Player { Player { name: "p", rating, band } }
+fn rated(rating: Rating, band: players.Band) -> Player {
+  Player { name: "p", rating, band, source: 0 }
+}
 
 // Tries every subset in order, and tests each pair as the spec words it.
 fn slow_complete(group: [Player], candidates: [Player], from: Size, needed: Int) -> List<Size>? {

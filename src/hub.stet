@@ -34,12 +34,12 @@ pub fn State.connect(edit self) -> ClientId {
   client
 }
 
-pub fn State.receive(edit self, client: ClientId, line: [u8]) {
+pub fn State.receive(edit self, client: ClientId, source: u64, line: [u8]) {
   if @outboxes.get(client) is some(outbox) and outbox.is_last { return }
 
   var report = Report.new()
   {
-    if protocol.parse_command(line) is some(command) { @run(edit report, client, command) }
+    if protocol.parse_command(line) is some(command) { @run(edit report, client, source, command) }
   } catch refusal {
     report.tell(client, :refused(refusal))
     if refusal is :bad_token { report.log(:token_refused) }
@@ -71,9 +71,9 @@ pub fn State.tick(edit self) {
   @deliver(report)
 }
 
-fn State.run(edit self, edit report: Report, client: ClientId, command: Command) {
+fn State.run(edit self, edit report: Report, client: ClientId, source: u64, command: Command) {
   match command {
-    :join(name, rating) => @lobby.join(edit report, client, name, rating, Clock.monotonic())
+    :join(name, rating) => @lobby.join(edit report, client, name, rating, source, Clock.monotonic())
     :resume(token) => @lobby.resume(edit report, client, token, Clock.monotonic())
     :done => @lobby.finish(edit report, client)
     :status => @lobby.tell_status(edit report, client)

@@ -40,12 +40,12 @@ pub fn Lobby.join(
   client: ClientId,
   name: Name,
   rating: Rating,
+  source: u64,
   now: MonotonicTime,
 ) {
-  if @has_joined(client) { fail Refusal.already_joined }
-  if @is_name_taken(name) { fail Refusal.name_taken }
+  if @refusal_to_join(client, name, source) is some(refusal) { fail refusal }
 
-  player = Player { name, rating, band: @rules.initial_band }
+  player = Player { name, rating, band: @rules.initial_band, source }
   @queue[client] = Waiter { player, joined_at: now }
   report.tell(client, :queued(player))
   @try_to_match(edit report, client)
@@ -183,9 +183,22 @@ fn Lobby.seat_of(self, client: ClientId) -> (MatchId, Serial)? {
   none
 }
 
-fn Lobby.is_name_taken(self, name: Str) -> Bool {
-  @queue.any((_, waiter) => waiter.player.is_named(name))
-    or @matches.any((_, game) => game.seats.any((_, seat) => seat.player.is_named(name)))
+// A held seat costs its player no connection, so the listener's own limits don't bound the lobby.
+fn Lobby.refusal_to_join(self, client: ClientId, name: Name, source: u64) -> Refusal? {
+  if @has_joined(client) { return :already_joined }
+  if @count_players(_ => true) >= @rules.max_players { return :lobby_full }
+  if @count_players(player => player.source == source) >= @rules.max_per_address {
+    return :address_full
+  }
+
+  if @count_players(player => player.name.equals_no_case_ascii(name)) > 0 { return :name_taken }
+  none
+}
+
+fn Lobby.count_players(self, test: fn(Player) -> Bool) -> Int {
+  var count = @queue.count((_, waiter) => test(waiter.player))
+  for _, game in @matches { count += game.seats.count((_, seat) => test(seat.player)) }
+  count
 }
 
 // Unlike swap_remove, this keeps the others in their order.

@@ -5,20 +5,24 @@ import server/config
 import server/listener
 import ./hub { Hub }
 import ./players { Band }
-import ./rules { Interval, MatchSize, Rules, Wait }
+import ./rules { Interval, MatchSize, Quota, Rules, Wait }
 import ./talk
 
 // A game lobby that matches players by rating.
 data Options is cli.Cli {
-  listen: net.Address,         // where players connect
-  size: MatchSize = 2,         // the number of players in a match
-  band: Band = 50,             // how far from their own rating a new player accepts others
-  widen_by: Band = 50,         // how much a waiting player's band widens at a time
-  widen_every: Interval = 5s,  // how often it widens
-  max_band: Band = 400,        // the ceiling on a band
-  grace: Interval = 30s,       // how long a seat is held after its connection drops
-  refill_wait: Wait = 15s,     // how long a match waits for a replacement before it's cancelled
-} where band <= max_band, "--band is above --max-band"
+  listen: net.Address,           // where players connect
+  size: MatchSize = 2,           // the number of players in a match
+  band: Band = 50,               // how far from their own rating a new player accepts others
+  widen_by: Band = 50,           // how much a waiting player's band widens at a time
+  widen_every: Interval = 5s,    // how often it widens
+  max_band: Band = 400,          // the ceiling on a band
+  grace: Interval = 30s,         // how long a seat is held after its connection drops
+  refill_wait: Wait = 15s,       // how long a match waits for a replacement before it's cancelled
+  max_players: Quota = 5000,     // how many may be waiting or seated, counting held seats
+  max_per_address: Quota = 500,  // how many of those may come from one address
+}
+  where band <= max_band, "--band is above --max-band",
+    size <= max_players, "--size is above --max-players"
 
 fn Options.rules(self) -> Rules {
   Rules {
@@ -29,6 +33,8 @@ fn Options.rules(self) -> Rules {
     max_band: @max_band,
     grace: @grace,
     refill_wait: @refill_wait,
+    max_players: @max_players,
+    max_per_address: @max_per_address,
   }
 }
 

@@ -389,3 +389,14 @@ test "a token reaches neither the log nor anyone else, wherever it's typed" with
     expect since.places_reached(secret) == [] and not since.output().contains(secret)
   })
 }
+
+test "a full lobby refuses a newcomer, but not a player who comes back" with scenarios {
+  (flag, code) = each(("--max-players", "lobby_full"), ("--max-per-address", "address_full"))
+  with_lobby([flag, "2"], () => {
+    (token, _) = match_ann_and_bob()
+    close("a")
+    expect is_error(send("c", "join cat 900\n"), code)
+    expect send("a2", "resume {token}\ndone\n").starts_with("resumed 1 ")
+    expect send("c", "join cat 900\n") == "queued cat 900 band 50\n"
+  })
+}

@@ -9,6 +9,8 @@ pub table Refusal | explanation: Str {
   bad_rating      | "a rating is a whole number from 0 to 100000"
   bad_token       | "that token is unknown, used or expired"
   name_taken      | "another player has that name"
+  lobby_full      | "try again later"
+  address_full    | "too many players have joined from your address"
   already_joined  | "leave first"
   not_joined      | "join first"
   not_seated      | "you aren't in a match"

@@ -14,8 +14,7 @@ pub type Rating = Int where 0 <= it <= max_rating
 // How far another player's rating may be from one's own, in either direction.
 pub type Band = Int where 0 <= it <= max_rating
 
-pub data Player { name: Name, rating: Rating, band: Band }
-
-pub fn Player.is_named(self, name: Str) -> Bool { @name.equals_no_case_ascii(name) }
+// `source` stands for the address that the player joined from.
+pub data Player { name: Name, rating: Rating, band: Band, source: u64 }
 
 fn is_in_names(byte: u8) -> Bool { byte is 'a'..='z' | 'A'..='Z' | '0'..='9' | '_' | '-' }

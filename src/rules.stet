@@ -2,6 +2,7 @@
 import ./players { Band }
 
 pub type MatchSize = Int where 2 <= it <= 32
+pub type Quota = Int where 1 <= it <= 20_000
 pub type Interval = Duration where it >= 1ms
 pub type Wait = Duration where it >= 0s
 
@@ -13,6 +14,8 @@ pub data Rules {
   max_band: Band,
   grace: Interval,
   refill_wait: Wait,
+  max_players: Quota,
+  max_per_address: Quota,
 } where initial_band <= max_band
 
 pub fn Rules.band_after(self, waited: Duration) -> Band {

@@ -6,6 +6,8 @@ const usual = Rules {
   max_band: 150,
   grace: 30s,
   refill_wait: 15s,
+  max_players: 10,
+  max_per_address: 10,
 }
 
 test "a band widens at each whole interval, and stops at the ceiling" {

@@ -33,7 +33,7 @@ pub fn handle_connection(edit connection: listener.Connection) {
       () => Hub.has_output(session.client),
     ) else continue
 
-    Hub.receive(session.client, line)
+    Hub.receive(session.client, connection.source(), line)
   }
 }
 
