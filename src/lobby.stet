@@ -74,7 +74,6 @@ pub fn Lobby.leave(edit self, edit report: Report, client: ClientId, now: Monoto
   report.tell(client, :left)
   (id, serial) = @seat_of(client) else return @dequeue([client])
   @matches[id].release(edit report, serial, now)
-  if @matches[id].seats.is_empty() { @matches.swap_remove(id) }
 }
 
 // Leaves a match whose game has ended, so that nobody is seated in the player's place.
@@ -82,7 +81,6 @@ pub fn Lobby.finish(edit self, edit report: Report, client: ClientId) {
   (id, serial) = @seat_of(client) else fail Refusal.not_seated
   report.tell(client, :left)
   @matches[id].finish(edit report, serial)
-  if @matches[id].seats.is_empty() { @matches.swap_remove(id) }
 }
 
 // A seat is held for the grace period, but a place in the queue isn't.

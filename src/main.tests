@@ -400,3 +400,25 @@ test "a full lobby refuses a newcomer, but not a player who comes back" with sce
     expect send("c", "join cat 900\n") == "queued cat 900 band 50\n"
   })
 }
+
+test "a player who was silent in a cancelled match has a minute to join again" with scenarios {
+  with_lobby([], () => {
+    _ = match_ann_and_bob()
+    wait(60s)
+    _ = send("a", "leave\n")
+    wait(70s)
+    expect receive("b") == "released ann\ncancelled 1\n"
+    wait(10s)
+    expect receive("b") == "bye idle\n"
+  })
+}
+
+test "a match that everyone abandons is cancelled at once" with scenarios {
+  with_lobby([], () => {
+    _ = match_ann_and_bob()
+    since = checkpoint()
+    for connection in ["a", "b"] { close(connection) }
+    wait(31s)
+    expect since.was_logged("match cancelled match=1")
+  })
+}

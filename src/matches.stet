@@ -53,7 +53,7 @@ pub fn Match.wants_refill(self) -> Bool {
 // A held seat puts the cancellation off, or its player would lose it before their grace had ended.
 pub fn Match.is_due_to_cancel(self, now: MonotonicTime, refill_wait: Duration) -> Bool {
   @phase is :short_handed(since)
-    and now - since >= refill_wait
+    and (now - since >= refill_wait or @seats.is_empty())
     and @seats.all((_, seat) => seat.occupant is :present(_))
 }
 

@@ -19,13 +19,16 @@ unique type Session { client: ClientId } cleanup Hub.disconnect(client)
 
 pub fn handle_connection(edit connection: listener.Connection) {
   session = Session { client: Hub.connect() }
+  var last_heard = Clock.monotonic()
   loop {
     (outbox, has_joined) = Hub.take_output(session.client)
     connection.send(outbox.text)
     if outbox.is_last { return }
 
     // A player may wait or play in silence. TCP keepalive finds one whose connection is dead.
-    connection.idle_timeout = if has_joined { forever } else { idle_timeout }
+    // The timeout counts from the last input, so leave out the silence before a cancellation.
+    silence = Clock.monotonic() - last_heard
+    connection.idle_timeout = if has_joined { forever } else { silence + idle_timeout }
     connection.mark_idle()
     line = connection.read_line_or(
       max_line_size,
@@ -33,6 +36,7 @@ pub fn handle_connection(edit connection: listener.Connection) {
       () => Hub.has_output(session.client),
     ) else continue
 
+    last_heard = Clock.monotonic()
     Hub.receive(session.client, connection.source(), line)
   }
 }
