@@ -1,0 +1,229 @@
+// Plays random histories against the lobby, and judges it by what its clients are told. The
+// Referee is written from the spec's words, and calls none of the lobby's rules.
+import random
+import ./notices { Notice, Roster }
+
+const grace = 3s
+const refill_wait = 2s
+
+type GroupSize = Int where 2 <= it <= 4
+
+data Entrant { name: Text, rating: Int, band: Int, joined_at: MonotonicTime }
+
+// `client` is none while the seat is held.
+data Place {
+  entrant: Entrant,
+  match_id: Int,
+  client: ClientId?,
+  token: Text = "",
+  dropped_at: MonotonicTime,
+}
+
+type Referee {
+  size: GroupSize,
+  now: MonotonicTime,
+  waiting: Map<ClientId, Entrant> = Map(),
+  places: List<Place> = [],
+  tokens: List<Text> = [],  // every one that was ever issued
+  short_since: Map<Int, MonotonicTime> = Map(),
+  finished: Set<Int> = Set(),
+}
+
+fn all_fit(group: [Entrant]) -> Bool {
+  group.all(a => group.all(b => (a.rating - b.rating).abs() <= a.band))
+}
+
+fn can_fill(group: [Entrant], others: [Entrant], size: Int) -> Bool {
+  if not all_fit(group) { return false }
+  if group.size == size { return true }
+  any at in 0..others.size { can_fill(group + [others[at]], others[at + 1..], size) }
+}
+
+fn Referee.place_of(self, client: ClientId) -> Int? {
+  @places.find_where(place => place.client == client)
+}
+
+fn Referee.is_free(self, client: ClientId) -> Bool {
+  not @waiting.has(client) and @place_of(client) is none
+}
+
+fn Referee.seated_in(self, id: Int) -> List<Place> { @places.filter(place => place.match_id == id) }
+
+fn Referee.has_lapsed(self, place: Place) -> Bool {
+  place.client is none and @now - place.dropped_at >= grace
+}
+
+fn Referee.vacate(edit self, at: Int) {
+  id = @places.remove(at).match_id
+  if not @short_since.has(id) { @short_since[id] = @now }
+}
+
+fn Referee.expect_roster(self, roster: Roster) {
+  seated = @seated_in(roster.match_id)
+  expect roster.members.map(member => ("{member.player.name}", member.is_held)).sorted()
+    == seated.map(place => (place.entrant.name, place.client is none)).sorted()
+}
+
+fn Referee.hear(edit self, report: Report) {
+  for (client, notice) in report.notices { @hear_notice(client, notice) }
+  for (_, notice) in report.notices {
+    if notice is :resumed(roster) | :seated(roster) { @expect_roster(roster) }
+    if notice is :matched(roster) | :refilled(roster) {
+      @expect_roster(roster)
+      group = @seated_in(roster.match_id).map(place => place.entrant)
+      expect group.size == @size and all_fit(group)
+    }
+  }
+
+  expect @places.all(place => place.token != "")
+  expect not can_fill([], @waiting.values(), @size)
+}
+
+fn Referee.hear_notice(edit self, client: ClientId, notice: Notice) {
+  match notice {
+    :widened(band) => {
+      expect band > @waiting[client].band
+      @waiting[client].band = band
+    }
+    :matched(roster) => {
+      entrant = @waiting.swap_remove(client) else panic("a client was seated without waiting")
+      expect not @finished.has(roster.match_id)
+      @short_since.swap_remove(roster.match_id)
+      @places.push(Place { entrant, match_id: roster.match_id, client, dropped_at: @now })
+    }
+    :token(token) => {
+      edit place = @places[@place_of(client) else panic("a token went to a client with no seat")]
+      expect place.token == "" and not @tokens.has(token.spell_out())
+      place.token = token.spell_out()
+      @tokens.push(token.spell_out())
+    }
+    :cancelled(id) => {
+      expect @now - @short_since[id] >= refill_wait and not @finished.has(id)
+      expect @seated_in(id).all(place => place.client is not none)
+      expect @places.remove(@place_of(client) else panic("not seated")).match_id == id
+    }
+    else => {}
+  }
+}
+
+// What has to be true whenever the lobby has just been given the time.
+fn Referee.expect_nothing_overdue(self) {
+  for _, entrant in @waiting {
+    expect entrant.band == min(2 + 3 * ((@now - entrant.joined_at) / 1s), 12)
+  }
+
+  for id, since in @short_since {
+    seated = @seated_in(id)
+    if @finished.has(id) or seated.all(place => place.client is none) { continue }
+    expect not can_fill(seated.map(place => place.entrant), @waiting.values(), @size)
+    expect @now - since < refill_wait or seated.any(place => place.client is none)
+  }
+}
+
+fn Referee.join(
+  edit self,
+  edit lobby: Lobby,
+  edit report: Report,
+  client: ClientId,
+  name: Name,
+  rating: Rating,
+) {
+  is_taken = @waiting.any((_, entrant) => entrant.name == name)
+    or @places.any(place => place.entrant.name == name)
+  is_allowed = @is_free(client) and not is_taken
+  lobby.join(edit report, client, name, rating, 0, @now) catch _ {
+    expect not is_allowed
+    return
+  }
+
+  expect is_allowed
+  @waiting[client] = Entrant { name, rating, band: 2, joined_at: @now }
+}
+
+fn Referee.resume(edit self, edit lobby: Lobby, edit report: Report, client: ClientId, text: Str) {
+  found = @places.find_where(place => place.token == text and not @has_lapsed(place))
+  token = tokens.parse(text) else panic("a token that was issued can't be read")
+  lobby.resume(edit report, client, token, @now) catch _ {
+    expect found is none or not @is_free(client)
+    return
+  }
+
+  expect @is_free(client)
+  edit place = @places[found else panic("a dead token worked")]
+  place.client = client
+  place.token = ""
+}
+
+fn Referee.disconnect(edit self, edit lobby: Lobby, edit report: Report, client: ClientId) {
+  lobby.disconnect(edit report, client, @now)
+  @waiting.swap_remove(client)
+  edit place = @places[@place_of(client) else return]
+  place.client = none
+  place.dropped_at = @now
+}
+
+fn Referee.leave(edit self, edit lobby: Lobby, edit report: Report, client: ClientId) {
+  if @is_free(client) {
+    expect lobby.leave(edit report, client, @now) fails :not_joined
+    return
+  }
+
+  lobby.leave(edit report, client, @now)
+  @waiting.swap_remove(client)
+  @vacate(@place_of(client) else return)
+}
+
+fn Referee.finish(edit self, edit lobby: Lobby, edit report: Report, client: ClientId) {
+  at = @place_of(client) else {
+    expect lobby.finish(edit report, client) fails :not_seated
+    return
+  }
+
+  lobby.finish(edit report, client)
+  @finished.add(@places.remove(at).match_id)
+}
+
+fn Referee.advance(edit self, edit lobby: Lobby) {
+  var report = Report.new()
+  lobby.advance(edit report, @now)
+  while @places.find_where(place => @has_lapsed(place)) is some(at) { @vacate(at) }
+  @hear(report)
+  @expect_nothing_overdue()
+}
+
+fn Referee.take_step(edit self, edit lobby: Lobby, edit rng: random.Rng) {
+  var report = Report.new()
+  client = ClientId(rng.below(10))
+  match rng.below(20) {
+    0..=6 => @join(edit lobby, edit report, client, "p{rng.below(16)}", rng.below(20))
+    7..=9 => @resume(edit lobby, edit report, client, rng.choice(@tokens.last_items(8)) else return)
+    10..=11 => @disconnect(edit lobby, edit report, client)
+    12 => @leave(edit lobby, edit report, client)
+    13 => @finish(edit lobby, edit report, client)
+    14 => lobby.tell_status(edit report, client)
+    15..=16 => @now += 500ms * rng.below(4)  // Deadlines may pass before the lobby next advances.
+    else => @advance(edit lobby)
+  }
+
+  @hear(report)
+  for other in 0..10 {
+    expect lobby.has_joined(ClientId(other)) != @is_free(ClientId(other))
+  }
+}
+
+test "the lobby keeps to the spec through a random history" (seed: u32, size: GroupSize) {
+  var lobby = Lobby.new(Rules {
+    match_size: size,
+    initial_band: 2,
+    widen_by: 3,
+    widen_every: 1s,
+    max_band: 12,
+    grace,
+    refill_wait,
+    max_players: 100,
+    max_per_address: 100,
+  })
+
+  var referee = Referee { size, now: Clock.monotonic() }, rng = random.new(seed)
+  for _ in 0..300 { referee.take_step(edit lobby, edit rng) }
+}
