@@ -1,6 +1,6 @@
 // The lobby's state, and the rules for changing it. Nothing here waits or touches a socket.
 import ./grouping { within_bands }
-import ./matches { Match }
+import ./matches { Match, Seat }
 import ./notices { Refusal, Report }
 import ./players { ClientId, Name, Player, Rating }
 import ./rules { Rules }
@@ -21,10 +21,53 @@ pub type Lobby {
   claim every method except [join] {
     every client, _ in @queue { (old @queue).has(client) }
   }
+  claim every _, game in @matches { game.seats.size <= @rules.match_size }
+  claim every method { no_token_revives(old self, self) }
+
+  // The exceptions say which held seats they may touch.
+  claim every method except [resume, advance, release_expired_seats] {
+    keeps_held_seats(old self, self, MonotonicTime.distant_past())
+  }
 
 spec fn no_band_narrows(before: Map<ClientId, Waiter>, after: Map<ClientId, Waiter>) -> Bool {
   every client, waiter in after {
     if before.get(client) is some(earlier) { earlier.player.band <= waiter.player.band }
+  }
+}
+
+spec fn Lobby.seat_at(self, id: MatchId, serial: Serial) -> Seat? {
+  if @matches.get(id) is some(game) { game.seats.get(serial) } else { none }
+}
+
+// Each seat whose grace lasts past `now` is still in its match, with the same player and token.
+spec fn keeps_held_seats(before: Lobby, after: Lobby, now: MonotonicTime) -> Bool {
+  every id, game in before.matches {
+    every serial, seat in game.seats {
+      if seat.occupant is :held(until) and now < until { after.seat_at(id, serial) == seat }
+    }
+  }
+}
+
+// Each seat that's new has a match or a serial that was never used before.
+spec fn no_token_revives(before: Lobby, after: Lobby) -> Bool {
+  after.matches_formed >= before.matches_formed and every id, game in after.matches {
+    if before.matches.get(id) is some(earlier) {
+      matches.follows(earlier, game)
+    } else {
+      id > before.matches_formed
+    }
+  }
+}
+
+// Each seat that's new went to a client who was waiting, and has the band that they then had.
+spec fn seats_only_waiters(before: Lobby, after: Lobby) -> Bool {
+  every id, game in after.matches {
+    every serial, seat in game.seats {
+      before.seat_at(id, serial) == seat
+        or (seat.occupant is :present(client)
+          and before.queue.get(client) is some(waiter)
+          and waiter.player == seat.player)
+    }
   }
 }
 
@@ -58,6 +101,31 @@ pub fn Lobby.resume(
   token: Token,
   now: MonotonicTime,
 ) {
+  spec claimed = (old self).seat_at(token.match_id, token.serial)
+
+  // A token works exactly when it's the seat's own, and any grace period hasn't ended.
+  claim succeeds
+    == (not (old self).has_joined(client)
+      and claimed is some(seat)
+      and seat.fingerprint == token.fingerprint
+      and not (seat.occupant is :held(until) and until <= now))
+
+  // The client then has that player's seat under a new serial, so this token is spent.
+  claim if succeeds and claimed is some(seat) {
+    @seat_at(token.match_id, token.serial) is none
+      and @matches.get(token.match_id) is some(game)
+      and game.seats.get(game.tokens_issued) is some(restored)
+      and restored.player == seat.player
+      and restored.occupant == :present(client)
+  }
+
+  // No other seat is touched.
+  claim every id, game in old @matches {
+    every serial, seat in game.seats {
+      (succeeds and id == token.match_id and serial == token.serial) or @seat_at(id, serial) == seat
+    }
+  }
+
   if @has_joined(client) { fail Refusal.already_joined }
   edit game = @matches.get(token.match_id) else fail Refusal.bad_token
   game.resume(edit report, client, token, now)
@@ -85,23 +153,48 @@ pub fn Lobby.finish(edit self, edit report: Report, client: ClientId) {
 
 // A seat is held for the grace period, but a place in the queue isn't.
 pub fn Lobby.disconnect(edit self, edit report: Report, client: ClientId, now: MonotonicTime) {
+  claim if (old self).seat_of(client) is some((id, serial))
+      and (old self).seat_at(id, serial) is some(seat) {
+    @seat_at(id, serial) == Seat { ..seat, occupant: :held(now + @rules.grace) }
+  }
+
   (id, serial) = @seat_of(client) else return @dequeue([client])
   @matches[id].hold(edit report, serial, now, @rules.grace)
 }
 
 // Does all that the passing of time calls for.
 pub fn Lobby.advance(edit self, edit report: Report, now: MonotonicTime) {
+  claim keeps_held_seats(old self, self, now)
+
   widened = @widen_bands(edit report, now)
+  @release_expired_seats(edit report, now)
+  @refill_matches(edit report)
+  @cancel_matches(edit report, now)
+
+  // No match could form before, so any that can now includes a player whose band has widened.
+  @form_matches(edit report, widened)
+}
+
+fn Lobby.release_expired_seats(edit self, edit report: Report, now: MonotonicTime) {
+  claim keeps_held_seats(old self, self, now)
+
   for _, edit game in @matches { game.release_expired(edit report, now) }
+}
+
+fn Lobby.refill_matches(edit self, edit report: Report) {
   for id in @matches.keys() { @try_to_refill(edit report, id) }
+}
+
+fn Lobby.cancel_matches(edit self, edit report: Report, now: MonotonicTime) {
   for _, edit game in @matches {
     if game.is_due_to_cancel(now, @rules.refill_wait) { game.cancel(edit report) }
   }
 
   @matches.retain((_, game) => not game.seats.is_empty())
+}
 
-  // No match could form before, so any that can now includes a player whose band has widened.
-  for client in widened { @try_to_match(edit report, client) }
+fn Lobby.form_matches(edit self, edit report: Report, clients: [ClientId]) {
+  for client in clients { @try_to_match(edit report, client) }
 }
 
 // Returns the clients whose bands changed.
@@ -121,6 +214,11 @@ fn Lobby.widen_bands(edit self, edit report: Report, now: MonotonicTime) -> List
 
 // Forms a match around this client, if it's still waiting and enough others fit.
 fn Lobby.try_to_match(edit self, edit report: Report, client: ClientId) {
+  claim seats_only_waiters(old self, self)
+  claim every id, game in @matches {
+    (old @matches).has(id) or game.seats.size == @rules.match_size
+  }
+
   waiter = @queue.get(client) else return
   var group = @pick_waiters([waiter.player], @rules.match_size - 1, except: client) else return
   group.push((client, waiter.player))
@@ -136,6 +234,8 @@ fn Lobby.try_to_match(edit self, edit report: Report, client: ClientId) {
 // Fills all of a match's empty seats or none, so that nobody gives up their place in the queue for
 // a match that's then cancelled for want of another.
 fn Lobby.try_to_refill(edit self, edit report: Report, id: MatchId) {
+  claim seats_only_waiters(old self, self)
+
   game = @matches.get(id) else return
   if not game.wants_refill() { return }
   group = @pick_waiters(game.players(), @rules.match_size - game.seats.size) else return
@@ -153,6 +253,7 @@ fn Lobby.pick_waiters(
 ) -> List<(ClientId, Player)>? {
   claim if result is some(group) {
     group.size == needed
+      and (every a in group { @queue.get(a.0) is some(waiter) and waiter.player == a.1 })
       and (every a in group {
         every b in group { within_bands(a.1, b.1) }
       })
@@ -163,6 +264,10 @@ fn Lobby.pick_waiters(
 
   var clients = List<ClientId>(), candidates = List<Player>()
   for client, waiter in @queue {
+    invariant clients.size == candidates.size and every at in 0..clients.size {
+      @queue.get(clients[at]) is some(picked) and picked.player == candidates[at]
+    }
+
     if except != client and grouping.fits_all(waiter.player, core) {
       clients.push(client)
       candidates.push(waiter.player)
@@ -174,6 +279,10 @@ fn Lobby.pick_waiters(
 }
 
 fn Lobby.seat_of(self, client: ClientId) -> (MatchId, Serial)? {
+  claim if result is some((id, serial)) {
+    @seat_at(id, serial) is some(seat) and seat.occupant == :present(client)
+  }
+
   for id, game in @matches {
     if game.seat_of(client) is some(serial) { return (id, serial) }
   }

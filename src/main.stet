@@ -1,3 +1,6 @@
+// The hub is edited in place, so a panic there would end every player's match.
+must only panic explicitly
+
 import cli
 import net
 import tasks

@@ -1,7 +1,7 @@
 // One match, and who has each of its seats.
 import ./grouping { within_bands }
 import ./notices { Member, Notice, Refusal, Report, Roster }
-import ./players { ClientId, Player }
+import ./players { ClientId, Name, Player }
 import ./tokens { Fingerprint, MatchId, Serial, Token }
 
 pub type Occupant = present(ClientId) | held(until: MonotonicTime)
@@ -26,12 +26,24 @@ pub type Match {
   claim every _, a in @seats {
     every _, b in @seats { within_bands(a.player, b.player) }
   }
+  claim every method { follows(old self, self) }
+
+// A serial that has lost its seat never gets one again.
+pub spec fn follows(before: Match, after: Match) -> Bool {
+  after.id == before.id
+    and after.tokens_issued >= before.tokens_issued
+    and every serial, _ in after.seats { before.seats.has(serial) or serial > before.tokens_issued }
+}
 
 pub fn Match.new(id: MatchId) -> Match { Match { id } }
 
 pub fn Match.players(self) -> List<Player> { @seats.map((_, seat) => seat.player) }
 
 pub fn Match.seat_of(self, client: ClientId) -> Serial? {
+  claim if result is some(serial) {
+    @seats.get(serial) is some(seat) and seat.occupant == :present(client)
+  }
+
   for serial, seat in @seats {
     if seat.occupant == :present(client) { return serial }
   }
@@ -65,6 +77,13 @@ pub fn Match.seat_all(edit self, edit report: Report, newcomers: [(ClientId, Pla
 
   proved require every a in newcomers {
     every _, seat in @seats { within_bands(a.1, seat.player) }
+  }
+
+  claim @seats.size == old @seats.size + newcomers.size
+  claim every serial, seat in old @seats { @seats.get(serial) == seat }
+  claim every serial, seat in @seats {
+    (old @seats).has(serial)
+      or (seat.occupant is :present(client) and newcomers.has((client, seat.player)))
   }
 
   var roster = @roster()
@@ -116,19 +135,23 @@ pub fn Match.resume(
 }
 
 pub fn Match.release_expired(edit self, edit report: Report, now: MonotonicTime) {
-  if not @seats.any((_, seat) => seat.has_expired(now)) { return }
-  for serial in @seats.keys() {
-    if @seats.get(serial) is some(seat) and seat.has_expired(now) {
-      @release(edit report, serial, now)
+  claim @seats.size <= old @seats.size
+  claim every serial, seat in old @seats {
+    if seat.occupant is :held(until) and until <= now {
+      not @seats.has(serial)
+    } else {
+      @seats.get(serial) == seat
     }
   }
+
+  expired = @seats.filter((_, seat) => seat.has_expired(now))
+  @seats.retain((_, seat) => not seat.has_expired(now))
+  for _, seat in expired { @announce_release(edit report, seat.player.name, now) }
 }
 
 pub fn Match.release(edit self, edit report: Report, serial: Serial, now: MonotonicTime) {
   seat = @seats.swap_remove(serial) else panic("only a seat of this match is released")
-  report.log(:released(@id, seat.player.name))
-  @tell_all(edit report, :released(seat.player.name))
-  if @phase is :full { @phase = :short_handed(now) }
+  @announce_release(edit report, seat.player.name, now)
 }
 
 pub fn Match.finish(edit self, edit report: Report, serial: Serial) {
@@ -157,6 +180,12 @@ fn Match.give_seat(edit self, edit report: Report, client: ClientId, player: Pla
   }
 
   report.tell(client, :token(token))
+}
+
+fn Match.announce_release(edit self, edit report: Report, name: Name, now: MonotonicTime) {
+  report.log(:released(@id, name))
+  @tell_all(edit report, :released(name))
+  if @phase is :full { @phase = :short_handed(now) }
 }
 
 fn Match.tell_all(self, edit report: Report, notice: Notice) {
