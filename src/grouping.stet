@@ -17,8 +17,14 @@ pub fn complete(core: [Player], candidates: [Player], needed: Size) -> List<Size
   var ratings = core.map(player => player.rating) + candidates.map(player => player.rating)
   ratings.sort()
   ratings.dedup()
-  lows = ratings.filter(low => core.all(player => low <= player.rating))
-  highs = ratings.filter(high => core.all(player => player.rating <= high))
+
+  // Most searches fail, and this usually shows it without trying any pair of ends.
+  lows = ratings.filter(
+    low => has_enough(core, candidates, needed, player => 0 <= player.rating - low <= player.band)
+  )
+  highs = ratings.filter(
+    high => has_enough(core, candidates, needed, player => 0 <= high - player.rating <= player.band)
+  )
 
   var best: List<Size>? = none
   for low in lows {
@@ -50,6 +56,15 @@ pub spec fn is_group(core: [Player], candidates: [Player], picks: [Size]) -> Boo
     and (every a in picks {
       every other in core { within_bands(candidates[a], other) }
     })
+}
+
+fn has_enough(
+  core: [Player],
+  candidates: [Player],
+  needed: Size,
+  test: fn(Player) -> Bool,
+) -> Bool {
+  core.all(test) and candidates.count(test) >= needed
 }
 
 fn pick_between(

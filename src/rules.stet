@@ -2,7 +2,7 @@
 import ./players { Band }
 
 pub type MatchSize = Int where 2 <= it <= 32
-pub type Quota = Int where 1 <= it <= 20_000
+pub type Quota = Int where 1 <= it <= 10_000
 pub type Interval = Duration where it >= 1ms
 pub type Wait = Duration where it >= 0s
 
