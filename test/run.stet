@@ -1,9 +1,13 @@
-// Tries the built server on real sockets. PROGRAM is its path, and PORT is a free port.
+// Fills the built server to its largest size, on real sockets, and has players reconnect.
+// PROGRAM is its path, and PORT is a free port.
 import exec
 import net
 import settings
 import streams
 import tasks
+
+const max_players = 10_000
+const returning_count = 400
 
 unique type Client { socket: net.Conn, lines: streams.LineReader }
 
@@ -28,17 +32,50 @@ fn Client.read(edit self, word: Str) -> Text {
   rest else ""
 }
 
+// Matches two players and drops them both, so that their seats are held. Returns their tokens.
+fn match_and_drop(port: net.Port, number: Int) -> List<Text> {
+  var pair: List<Client> = [Client.connect(port), Client.connect(port)], tokens = List<Text>()
+  for side, client in pair { client.send("join p{number}-{side} {number}") }
+  for edit client in pair {
+    _ = client.read("queued")
+    _ = client.read("matched")
+    tokens.push(client.read("token"))
+  }
+
+  tokens
+}
+
+fn expect_refusal(port: net.Port, line: Str, code: Str) {
+  var client = Client.connect(port)
+  client.send(line)
+  if not client.read("error").starts_with(code) { panic("expected {code}") }
+}
+
 fn main() {
   program = Env.get("PROGRAM") else panic("PROGRAM isn't set")
   port = settings.port("PORT") else panic("PORT isn't set")
-  command = exec.any_program(program, ["--listen", "127.0.0.1:{port}"])
-  :started(server) = exec.start(command, exec.Start { output: :pipe, error: :inherit })
-    else panic("the server didn't start")
+  command = exec.any_program(program, [
+    "--listen=127.0.0.1:{port}",
+    "--grace=10m",
+    "--max-players={max_players}",
+    "--max-per-address={max_players}",
+  ])
+  :started(server) =
+    exec.start(command, exec.Start { output: :pipe }) else panic("the server didn't start")
   if Exec.stream(server, :output)?.next() is none { panic("the server didn't start") }
 
-  var ann = Client.connect(port)
-  ann.send("join ann 1500")
-  _ = ann.read("queued")
+  var tokens = List<Text>()
+  for number in 0..max_players / 2 { tokens.append(match_and_drop(port, number)) }
+  expect_refusal(port, "join late 1500", "lobby_full")
 
+  // One player from each of the first matches comes back, and they all ask at once.
+  var returning = List.filled_by(returning_count, _ => Client.connect(port))
+  for at, client in returning { client.send("resume {tokens[2 * at]}") }
+  for at, edit client in returning {
+    roster = client.read("resumed")
+    if roster != "{at + 1} p{at}-0:{at} p{at}-1:{at}:held" { panic("wrong seat: {roster}") }
+  }
+
+  expect_refusal(port, "resume {tokens[0]}", "bad_token")
   if exec.stop(server, :term, 10s) is not :exited(0) { panic("the server didn't stop cleanly") }
 }
