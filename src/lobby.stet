@@ -283,6 +283,12 @@ fn Lobby.seat_of(self, client: ClientId) -> (MatchId, Serial)? {
     @seat_at(id, serial) is some(seat) and seat.occupant == :present(client)
   }
 
+  claim if result is none {
+    every _, game in @matches {
+      every _, seat in game.seats { seat.occupant != :present(client) }
+    }
+  }
+
   for id, game in @matches {
     if game.seat_of(client) is some(serial) { return (id, serial) }
   }

@@ -44,6 +44,10 @@ pub fn Match.seat_of(self, client: ClientId) -> Serial? {
     @seats.get(serial) is some(seat) and seat.occupant == :present(client)
   }
 
+  claim if result is none {
+    every _, seat in @seats { seat.occupant != :present(client) }
+  }
+
   for serial, seat in @seats {
     if seat.occupant == :present(client) { return serial }
   }
