@@ -14,3 +14,18 @@
 4. My band never narrows while I wait, and never exceeds the ceiling.
 5. My token is never sent to another connection, or written to the log.
 6. I'm not left waiting when the queue has enough players who fit with me and with each other.
+
+## Other rules
+- A match forms as soon as a player joins or a band widens. Widening, releasing, refilling and cancelling happen ten times a second, but a token's grace is judged at the moment that it's presented.
+- Where there's a choice of partners, those who have waited longest win, and not the closest in rating.
+- A player who is further than the ceiling from everyone else waits until someone nearer joins.
+- A drop from the queue loses the place and the band. Only a seat is held.
+- A drop is a closed or reset connection, or one whose sending side is closed. One that just goes dead counts from when TCP gives up on it.
+- A player who drops again before reading the new token from a `resume` can't come back, since the old one is spent.
+- A refill fills all of a match's empty seats or none, and waits while all of its players are away. `--refill-wait` counts from when the first of those seats was released.
+- The players of a cancelled match stay connected, and have to join again.
+- A name is taken, in any letter case, while its player waits or has a seat, even a held one.
+- A token that's unknown, used or expired gets the same error.
+- A connection that hasn't joined is closed after a bad token, a line that isn't a command, or a minute of silence. One that has joined isn't. Blank lines are ignored.
+- Any connection is closed if it sends a line of over 256 bytes, stalls for a minute in the middle of one, or falls far behind in reading. That counts as a drop.
+- A restart forgets every match and token.

@@ -1,6 +1,79 @@
 # Rated lobby
 
-A TCP game lobby that matches players by rating, and holds their seats while they reconnect.
+A TCP game lobby for any line client. It matches players whose ratings are within each other's bands, widens a band as its player waits, and holds a dropped player's seat until they come back with their token. It keeps everything in memory, and logs to standard error.
 
     stet build
     tmp/main --listen 127.0.0.1:7000
+
+Connect with `nc 127.0.0.1 7000`, and type the lines marked `>`. Here bob joins from a second terminal, with `join bob 1580`:
+
+    welcome send join NAME RATING, or resume TOKEN
+    > join ann 1500
+    queued ann 1500 band 50
+    band 100
+    matched 1 ann:1500 bob:1580
+    token 1-1-6f1c0b9e52d7483aa0c4e8d19b37f265
+
+Stop ann's `nc`, start it again within 30 seconds, and present the token that you got:
+
+    > resume 1-1-6f1c0b9e52d7483aa0c4e8d19b37f265
+    resumed 1 ann:1500 bob:1580
+    token 1-3-d40a77c2e19b4f06b58e3c61a92f7d08
+
+Tokens travel in plain text, so put a TLS proxy in front of a lobby on the Internet. All players then share the proxy's address, so raise `--max-per-address`.
+
+## Options
+
+| Option | Default | |
+|-|-|-|
+| `--listen HOST:PORT` | required | Where players connect |
+| `--size` | 2 | Players in a match, from 2 to 32 |
+| `--band` | 50 | How far from their own rating a new player accepts others |
+| `--widen-by`, `--widen-every` | 50, 5s | How a waiting player's band widens |
+| `--max-band` | 400 | The ceiling on a band |
+| `--grace` | 30s | How long a dropped player's seat is held |
+| `--refill-wait` | 15s | How long a match waits for replacements before it's cancelled |
+| `--max-players` | 5000 | Players who are waiting or seated, counting held seats, up to 10000 |
+| `--max-per-address` | 500 | How many of those may join from one address |
+
+## Protocol
+
+| A client sends | To |
+|-|-|
+| `join NAME RATING` | Join the queue. A name is 1 to 20 letters, digits, `_` or `-`, and a rating is from 0 to 100000 |
+| `resume TOKEN` | Take a seat back, and get a new token for it |
+| `status` | Get `idle`, `queued …` or `seated …` |
+| `leave` | Leave the queue, or give up a seat for someone else to fill |
+| `done` | Leave a match whose game is over, so that it isn't refilled |
+
+| The lobby sends | Meaning |
+|-|-|
+| `queued NAME RATING band N`, `band N` | You're waiting, and your band has widened |
+| `matched ID ROSTER`, `resumed ID ROSTER` | You have a seat, and `token TOKEN` comes next |
+| `seated ID ROSTER` | Your match, in answer to `status` |
+| `dropped NAME held TIME`, `returned NAME` | Another player's seat is held, and they're back |
+| `released NAME`, `finished NAME` | Another player left or ran out of grace, or sent `done` |
+| `refilled ID ROSTER`, `cancelled ID` | Your match is full again, or is off |
+| `left` | The answer to `leave` or `done` |
+| `error CODE EXPLANATION` | The command changed nothing |
+| `bye REASON` | The connection is closing: `replaced`, `idle`, `too_long`, `full` or `shutdown` |
+
+A roster has `NAME:RATING` for each player, with `:held` after one who is away.
+
+## What's proved
+
+These are proved of the lobby's state, for any order of commands, drops and ticks:
+- A new match has exactly the set number of seats, and never gains more. Every pair in it is within the bands that both players had when they were seated, even after a refill.
+- A drop holds the seat for the whole grace period. Until that ends, nothing but a `resume` with its token changes or removes it.
+- A token is accepted exactly when it matches its seat's, its grace hasn't ended, and the connection hasn't already joined. It restores that seat, touches no other, and never works again. Tokens are matched by the SHA-256 of 128 random bits, which is trusted to be unguessable.
+- A band never narrows while its player waits, and never exceeds the ceiling.
+
+The compiler also keeps a token's secret sealed in one module, lets only the protocol turn it into text, and lets only main and the journal log.
+
+These are only tested:
+- A token goes to its own connection alone, and never into the log.
+- A match forms whenever the queue holds a group that fits, and the longest waits are favored.
+- Bands widen on time, and seats are released, refilled and cancelled on time.
+- Reading and writing lines, noticing a drop, the quotas and slow clients.
+
+Four lookups in the shared state are checked at run time, as is the overflow of three 64-bit counters. If a bug made one fail, the server would stop.
