@@ -21,9 +21,17 @@ pub type Token {
   pub readonly fingerprint: Fingerprint,
   secret: Hidden<[u8; secret_size]>,
 }
+  // Whether it was minted or read, nothing short of the whole secret gives its fingerprint.
+  claim @fingerprint == sha256.sha256(bytes_of(@secret))
+
+// Only for claims, which can't say `reveal` themselves.
+fn bytes_of(secret: Hidden<[u8; secret_size]>) -> [u8; secret_size] { reveal secret }
 
 pub fn mint(match_id: MatchId, serial: Serial) -> Token {
   claim result.match_id == match_id and result.serial == serial
+
+  // The secret is 128 bits, all of them drawn at random by this call.
+  claim any Random.bytes(count) returned drawn { count == 16 and drawn == bytes_of(result.secret) }
 
   with_secret(match_id, serial, Random.bytes(secret_size))
 }
