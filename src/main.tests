@@ -1,4 +1,5 @@
 // These tests run the real main on a simulated network and clock.
+import system { FakeEnv }
 import tasks
 import server/scenarios { checkpoint, close, send_sigterm, wait, write_bytes }
 
@@ -115,10 +116,64 @@ test "a waiting player is told each time that their band widens" with scenarios 
   })
 }
 
+test "the options set a band's start, its step, its pace and its ceiling" with scenarios {
+  with_lobby(["--band=7", "--widen-by=110", "--widen-every=2s", "--max-band=200"], () => {
+    expect send("a", "join ann 1500\n") == "queued ann 1500 band 7\n"
+    wait(1500ms)
+    expect receive("a") == ""
+    wait(300ms)
+    expect receive("a") == "band 117\n"
+    wait(10s)
+    expect receive("a") == "band 200\n"
+  })
+}
+
+test "--refill-wait sets how long a match waits for a replacement" with scenarios {
+  seconds = each(2, 40)
+  with_lobby(["--refill-wait", "{seconds}s"], () => {
+    _ = match_ann_and_bob()
+    _ = send("a", "leave\n")
+    wait(1s * seconds - 500ms)
+    expect receive("b") == "released ann\n"
+    wait(400ms)
+    expect receive("b") == "cancelled 1\n"
+  })
+}
+
+test "the defaults are those that README.md gives"
+    with Env = FakeEnv { arguments: ["--listen=127.0.0.1:8090"] } {
+  expect cli.read<Options>("lobby").rules() == Rules {
+    match_size: 2,
+    initial_band: 50,
+    widen_by: 50,
+    widen_every: 5s,
+    max_band: 400,
+    grace: 30s,
+    refill_wait: 15s,
+    max_players: 5000,
+    max_per_address: 500,
+  }
+}
+
 test "an option that makes no sense is refused" with scenarios {
   scenarios.run(main, autostart: false, () => {
-    flags = each("--band 401", "--widen-every 0s", "--widen-by=-1", "--size 1", "--grace 0s")
+    flags = each(
+      "--band 401",
+      "--widen-every 0s",
+      "--widen-by=-1",
+      "--size 1",
+      "--size 33",
+      "--size 3 --max-players 2",
+      "--max-players 10001",
+      "--grace 0s",
+    )
     expect scenarios.run_command("--listen 127.0.0.1:8090 {flags}").exit_code == 2
+  })
+}
+
+test "a lobby that can't listen exits with a failure" with scenarios {
+  with_lobby([], () => {
+    expect scenarios.run_command("--listen 127.0.0.1:8090").exit_code == 1
   })
 }
 
