@@ -47,6 +47,15 @@ test "an address that has used its quota doesn't keep others out" {
   expect state.arrive("join cat 1500", source: 2).1 == "queued cat 1500 band 50"
 }
 
+test "a seat counts against the address that it joined from, wherever it's resumed" {
+  var state = new(usual)
+  _ = state.arrive("join ann 1500", source: 1)
+  (_, token_line) = state.arrive("join bob 1500", source: 1)
+  expect state.arrive("resume {token_line.trim_prefix("token ")}", source: 2).1
+    .starts_with("token ")
+  expect state.arrive("join cat 900", source: 1).1.starts_with("error address_full ")
+}
+
 test "a line that is no command gets one line back, which doesn't repeat it" (line: List<u8>) {
   var state = new(usual)
   client = state.connect()

@@ -456,6 +456,17 @@ test "a full lobby refuses a newcomer, but not a player who comes back" with sce
   })
 }
 
+test "a lobby counts those who wait toward both of its limits" with scenarios {
+  (flag, code) = each(("--max-players", "lobby_full"), ("--max-per-address", "address_full"))
+  with_lobby([flag, "2"], () => {
+    _ = send("a", "join ann 1500\n")
+    _ = send("b", "join bob 9000\n")
+    expect is_error(send("c", "join cat 900\n"), code)
+    _ = send("a", "leave\n")
+    expect send("c", "join cat 900\n") == "queued cat 900 band 50\n"
+  })
+}
+
 test "a player who was silent in a cancelled match has a minute to join again" with scenarios {
   with_lobby([], () => {
     _ = match_ann_and_bob()

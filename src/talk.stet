@@ -18,6 +18,12 @@ pub const options: listener.Options = listener.Options {
 unique type Session { client: ClientId } cleanup Hub.disconnect(client)
 
 pub fn handle_connection(edit connection: listener.Connection) {
+  // The hub hears each line as this connection's own client, and from this connection's address.
+  claim Hub.connect.calls.size <= 1
+  claim before Hub.receive(client, source, _) {
+    Hub.connect returned client and last listener.Connection.source returned source
+  }
+
   session = Session { client: Hub.connect() }
   var last_heard = Clock.monotonic()
   loop {
