@@ -5,6 +5,7 @@
 - **What if a match has to be cancelled while another of its seats is still held?** Here the held seat wins, and the cancellation waits until that player is back or their grace has ended.
 - **Does a token work before the lobby has noticed the drop?** Here it does, and the old connection is closed. A dead connection can look alive for minutes, which is longer than the grace period.
 - **Whose bands count in a refill?** Here it's the newcomers' current bands, and the bands that the others had when they were seated.
+- **Should a newcomer refill a match before forming a new one?** A player who is already waiting does. Here a newcomer who can form a match is put in it at once, even if a short-handed match would have taken them a moment later.
 - **Who vouches for a name or a rating?** Nobody, since the spec has no accounts. Both are taken on trust.
 
 ## Rules that must always hold
@@ -17,7 +18,8 @@
 
 ## Other rules
 - A match forms as soon as a player joins or a band widens. Widening, releasing, refilling and cancelling happen ten times a second, but a token's grace is judged at the moment that it's presented.
-- Where there's a choice of partners, those who have waited longest win, and not the closest in rating.
+- Where there's a choice of partners, those who have waited longest win, and not the closest in rating. The choice is that of the player who has just joined, or whose band has just widened. If several widen at once, the one who has waited longest chooses first.
+- Short-handed matches are refilled from the queue, oldest match first, before any new match forms from bands that have widened.
 - A player who is further than the ceiling from everyone else waits until someone nearer joins.
 - A drop from the queue loses the place and the band. Only a seat is held.
 - A drop is a closed or reset connection, or one whose sending side is closed. One that just goes dead counts from when TCP gives up on it.

@@ -166,6 +166,9 @@ pub fn Lobby.disconnect(edit self, edit report: Report, client: ClientId, now: M
 pub fn Lobby.advance(edit self, edit report: Report, now: MonotonicTime) {
   claim keeps_held_seats(old self, self, now)
 
+  // Short-handed matches get the first pick of the queue.
+  claim before Lobby.try_to_match { Lobby.refill_matches returned _ }
+
   widened = @widen_bands(edit report, now)
   @release_expired_seats(edit report, now)
   @refill_matches(edit report)

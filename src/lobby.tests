@@ -120,6 +120,17 @@ fn Referee.expect_nothing_overdue(self) {
   }
 }
 
+// Nobody was put in a new match while a short-handed one could have been refilled.
+fn Referee.expect_refills_came_first(self, earlier_matches: Set<Int>) {
+  newly_matched = @places.filter(place => not earlier_matches.has(place.match_id))
+  available = @waiting.values() + newly_matched.map(place => place.entrant)
+  for id, _ in @short_since {
+    seated = @seated_in(id)
+    if @finished.has(id) or seated.all(place => place.client is none) { continue }
+    expect not can_fill(seated.map(place => place.entrant), available, @size)
+  }
+}
+
 fn Referee.join(
   edit self,
   edit lobby: Lobby,
@@ -185,10 +196,12 @@ fn Referee.finish(edit self, edit lobby: Lobby, edit report: Report, client: Cli
 
 fn Referee.advance(edit self, edit lobby: Lobby) {
   var report = Report.new()
+  earlier_matches = Set.of(@places.map(place => place.match_id))
   lobby.advance(edit report, @now)
   while @places.find_where(place => @has_lapsed(place)) is some(at) { @vacate(at) }
   @hear(report)
   @expect_nothing_overdue()
+  @expect_refills_came_first(earlier_matches)
 }
 
 fn Referee.take_step(edit self, edit lobby: Lobby, edit rng: random.Rng) {
@@ -211,8 +224,8 @@ fn Referee.take_step(edit self, edit lobby: Lobby, edit rng: random.Rng) {
   }
 }
 
-test "the lobby keeps to the spec through a random history" (seed: u32, size: GroupSize) {
-  var lobby = Lobby.new(Rules {
+fn small_lobby(size: GroupSize) -> Lobby {
+  Lobby.new(Rules {
     match_size: size,
     initial_band: 2,
     widen_by: 3,
@@ -223,7 +236,22 @@ test "the lobby keeps to the spec through a random history" (seed: u32, size: Gr
     max_players: 100,
     max_per_address: 100,
   })
+}
 
+test "the lobby keeps to the spec through a random history" (seed: u32, size: GroupSize) {
+  var lobby = small_lobby(size)
   var referee = Referee { size, now: Clock.monotonic() }, rng = random.new(seed)
   for _ in 0..300 { referee.take_step(edit lobby, edit rng) }
+}
+
+test "of the players whose bands widen at once, the one who has waited longest chooses first" {
+  var lobby = small_lobby(2), report = Report.new()
+  start = Clock.monotonic()
+  lobby.join(edit report, ClientId(1), "ann", 0, 0, start)
+  lobby.join(edit report, ClientId(2), "bob", 5, 0, start)
+  lobby.join(edit report, ClientId(3), "cat", 8, 0, start)
+  lobby.join(edit report, ClientId(4), "dan", 11, 0, start)
+  lobby.join(edit report, ClientId(5), "eve", 14, 0, start)
+  lobby.advance(edit report, start + 1s)
+  expect lobby.queue.keys() == [ClientId(5)]
 }

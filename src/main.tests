@@ -214,6 +214,16 @@ test "of two who fit a newcomer, the one who has waited longer is matched" with 
   })
 }
 
+test "a player who leaves the queue doesn't change the others' order" with scenarios {
+  with_lobby([], () => {
+    _ = send("x", "join xan 9000\n")
+    _ = send("a", "join ann 1450\n")
+    _ = send("b", "join bob 1501\n")
+    _ = send("x", "leave\n")
+    expect send("c", "join cat 1500\n").contains("matched 1 ann:1450 cat:1500\n")
+  })
+}
+
 test "players who join at once each get one seat, in a full match" with scenarios {
   with_lobby(["--size", "3"], () => {
     _ = simulate(only: [], () => tasks.map_index(7, i => send("c{i}", "join p{i} 1500\n")))
@@ -362,6 +372,40 @@ test "a match isn't cancelled or refilled around a player who is away" with scen
     expect receive("c") == ""
     expect send("b2", "resume {token}\n").starts_with("resumed 1 bob:1520\n")
     expect receive("c").starts_with("matched 1 bob:1520 cat:1520\n")
+  })
+}
+
+test "a player whose band widens refills a match before they form a new one" with scenarios {
+  with_lobby(["--max-band", "100"], () => {
+    _ = send("a", "join ann 1420\n")
+    _ = send("b", "join bob 1500\n")
+    _ = send("d", "join dan 1660\n")
+    wait(6s)
+    expect send("a", "leave\n").contains("matched 1 ann:1420 bob:1500\n")
+
+    // The others' bands are 100 by now. Once cat's is too, she fits both bob and dan.
+    expect send("c", "join cat 1580\n") == "queued cat 1580 band 50\n"
+    wait(6s)
+    expect cut_token(receive("c")).0 == "band 100\nmatched 1 bob:1500 cat:1580\n"
+    expect receive("d") == "band 100\n"
+  })
+}
+
+test "a newcomer who can form a match at once doesn't wait for a refill" with scenarios {
+  with_lobby([], () => {
+    _ = match_ann_and_bob()
+    _ = send("a", "leave\n")
+    _ = send("d", "join dan 1600\n")
+    expect send("c", "join cat 1560\n").contains("matched 2 cat:1560 dan:1600\n")
+  })
+}
+
+test "of two matches that a player could refill, the older one gets them" with scenarios {
+  with_lobby([], () => {
+    for name in ["ann", "bob", "cat", "dan"] { _ = send(name, "join {name} 1500\n") }
+    for name in ["cat", "ann"] { _ = send(name, "leave\n") }
+    reply = send("eve", "join eve 1500\n") + receive("eve")
+    expect reply.contains("matched 1 bob:1500 eve:1500\n")
   })
 }
 
