@@ -82,6 +82,9 @@ fn State.run(edit self, edit report: Report, client: ClientId, source: u64, comm
 }
 
 fn State.deliver(edit self, report: Report) {
+  // Whatever made the report, each token in it is addressed to the client who now has its seat.
+  proved require @lobby.may_send(report)
+
   for event in report.events { journal.record(event) }
   for (client, notice) in report.notices {
     edit outbox = @outboxes.get(client) else continue

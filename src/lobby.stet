@@ -1,7 +1,7 @@
 // The lobby's state, and the rules for changing it. Nothing here waits or touches a socket.
 import ./grouping { within_bands }
 import ./matches { Match, Seat }
-import ./notices { Refusal, Report }
+import ./notices { Grant, Refusal, Report }
 import ./players { ClientId, Name, Player, Rating }
 import ./rules { Rules }
 import ./tokens { MatchId, Serial, Token }
@@ -71,6 +71,22 @@ spec fn seats_only_waiters(before: Lobby, after: Lobby) -> Bool {
   }
 }
 
+pub spec fn Lobby.honors(self, grant: Grant) -> Bool {
+  @matches.get(grant.match_id) is some(game) and game.honors(grant)
+}
+
+// Each token in the report is addressed to the client who is now in the seat that it opens.
+pub spec fn Lobby.may_send(self, report: Report) -> Bool {
+  every grant in report.grants() { @honors(grant) }
+}
+
+// Likewise, and those seats are in full matches, so no cancellation will take them away.
+spec fn Lobby.has_filled(self, report: Report) -> Bool {
+  every grant in report.grants() {
+    @matches.get(grant.match_id) is some(game) and game.honors(grant) and game.is_full()
+  }
+}
+
 pub fn Lobby.new(rules: Rules) -> Lobby { Lobby { rules } }
 
 pub fn Lobby.has_joined(self, client: ClientId) -> Bool {
@@ -86,6 +102,8 @@ pub fn Lobby.join(
   source: u64,
   now: MonotonicTime,
 ) {
+  claim if (old report).grants() == [] { @may_send(report) }
+
   if @refusal_to_join(client, name, source) is some(refusal) { fail refusal }
 
   player = Player { name, rating, band: @rules.initial_band, source }
@@ -101,6 +119,7 @@ pub fn Lobby.resume(
   token: Token,
   now: MonotonicTime,
 ) {
+  claim if (old report).grants() == [] { @may_send(report) }
   spec claimed = (old self).seat_at(token.match_id, token.serial)
 
   // A token works exactly when it's the seat's own, and any grace period hasn't ended.
@@ -132,12 +151,16 @@ pub fn Lobby.resume(
 }
 
 pub fn Lobby.tell_status(self, edit report: Report, client: ClientId) {
+  claim report.grants() == (old report).grants()
+
   if @queue.get(client) is some(waiter) { return report.tell(client, :queued(waiter.player)) }
   (id, _) = @seat_of(client) else return report.tell(client, :idle)
   report.tell(client, :seated(@matches[id].roster()))
 }
 
 pub fn Lobby.leave(edit self, edit report: Report, client: ClientId, now: MonotonicTime) {
+  claim report.grants() == (old report).grants()
+
   if not @has_joined(client) { fail Refusal.not_joined }
   report.tell(client, :left)
   (id, serial) = @seat_of(client) else return @dequeue([client])
@@ -146,6 +169,8 @@ pub fn Lobby.leave(edit self, edit report: Report, client: ClientId, now: Monoto
 
 // Leaves a match whose game has ended, so that nobody is seated in the player's place.
 pub fn Lobby.finish(edit self, edit report: Report, client: ClientId) {
+  claim report.grants() == (old report).grants()
+
   (id, serial) = @seat_of(client) else fail Refusal.not_seated
   report.tell(client, :left)
   @matches[id].finish(edit report, serial)
@@ -153,6 +178,7 @@ pub fn Lobby.finish(edit self, edit report: Report, client: ClientId) {
 
 // A seat is held for the grace period, but a place in the queue isn't.
 pub fn Lobby.disconnect(edit self, edit report: Report, client: ClientId, now: MonotonicTime) {
+  claim report.grants() == (old report).grants()
   claim if (old self).seat_of(client) is some((id, serial))
       and (old self).seat_at(id, serial) is some(seat) {
     @seat_at(id, serial) == Seat { ..seat, occupant: :held(now + @rules.grace) }
@@ -164,6 +190,7 @@ pub fn Lobby.disconnect(edit self, edit report: Report, client: ClientId, now: M
 
 // Does all that the passing of time calls for.
 pub fn Lobby.advance(edit self, edit report: Report, now: MonotonicTime) {
+  claim if (old report).grants() == [] { @may_send(report) }
   claim keeps_held_seats(old self, self, now)
 
   // Short-handed matches get the first pick of the queue.
@@ -171,24 +198,35 @@ pub fn Lobby.advance(edit self, edit report: Report, now: MonotonicTime) {
 
   widened = @widen_bands(edit report, now)
   @release_expired_seats(edit report, now)
+  prove keeps_held_seats(old self, self, now), no_token_revives(old self, self)
   @refill_matches(edit report)
+  prove keeps_held_seats(old self, self, now), no_token_revives(old self, self)
   @cancel_matches(edit report, now)
+  prove keeps_held_seats(old self, self, now), no_token_revives(old self, self)
 
   // No match could form before, so any that can now includes a player whose band has widened.
   @form_matches(edit report, widened)
 }
 
 fn Lobby.release_expired_seats(edit self, edit report: Report, now: MonotonicTime) {
+  claim report.grants() == (old report).grants()
   claim keeps_held_seats(old self, self, now)
 
   for _, edit game in @matches { game.release_expired(edit report, now) }
 }
 
 fn Lobby.refill_matches(edit self, edit report: Report) {
+  claim if (old self).has_filled(old report) { @has_filled(report) }
+
   for id in @matches.keys() { @try_to_refill(edit report, id) }
 }
 
 fn Lobby.cancel_matches(edit self, edit report: Report, now: MonotonicTime) {
+  claim report.grants() == (old report).grants()
+  claim every id, game in old @matches {
+    if game.is_full() and not game.seats.is_empty() { identical(@matches.get(id), game) }
+  }
+
   for _, edit game in @matches {
     if game.is_due_to_cancel(now, @rules.refill_wait) { game.cancel(edit report) }
   }
@@ -197,11 +235,15 @@ fn Lobby.cancel_matches(edit self, edit report: Report, now: MonotonicTime) {
 }
 
 fn Lobby.form_matches(edit self, edit report: Report, clients: [ClientId]) {
+  claim if (old self).may_send(old report) { @may_send(report) }
+
   for client in clients { @try_to_match(edit report, client) }
 }
 
 // Returns the clients whose bands changed.
 fn Lobby.widen_bands(edit self, edit report: Report, now: MonotonicTime) -> List<ClientId> {
+  claim report.grants() == (old report).grants()
+
   var widened = List<ClientId>()
   for client, edit waiter in @queue {
     band = @rules.band_after(now - waiter.joined_at)
@@ -217,6 +259,7 @@ fn Lobby.widen_bands(edit self, edit report: Report, now: MonotonicTime) -> List
 
 // Forms a match around this client, if it's still waiting and enough others fit.
 fn Lobby.try_to_match(edit self, edit report: Report, client: ClientId) {
+  claim if (old self).may_send(old report) { @may_send(report) }
   claim seats_only_waiters(old self, self)
   claim every id, game in @matches {
     (old @matches).has(id) or game.seats.size == @rules.match_size
@@ -237,6 +280,7 @@ fn Lobby.try_to_match(edit self, edit report: Report, client: ClientId) {
 // Fills all of a match's empty seats or none, so that nobody gives up their place in the queue for
 // a match that's then cancelled for want of another.
 fn Lobby.try_to_refill(edit self, edit report: Report, id: MatchId) {
+  claim if (old self).has_filled(old report) { @has_filled(report) }
   claim seats_only_waiters(old self, self)
 
   game = @matches.get(id) else return

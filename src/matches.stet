@@ -1,6 +1,6 @@
 // One match, and who has each of its seats.
 import ./grouping { within_bands }
-import ./notices { Member, Notice, Refusal, Report, Roster }
+import ./notices { Grant, Member, Notice, Refusal, Report, Roster }
 import ./players { ClientId, Name, Player }
 import ./tokens { Fingerprint, MatchId, Serial, Token }
 
@@ -34,6 +34,16 @@ pub spec fn follows(before: Match, after: Match) -> Bool {
     and after.tokens_issued >= before.tokens_issued
     and every serial, _ in after.seats { before.seats.has(serial) or serial > before.tokens_issued }
 }
+
+// The token opens a seat of this match, and its addressee is the client who is in that seat.
+pub spec fn Match.honors(self, grant: Grant) -> Bool {
+  grant.match_id == @id
+    and @seats.get(grant.serial) is some(seat)
+    and seat.fingerprint == grant.fingerprint
+    and seat.occupant == :present(grant.client)
+}
+
+pub spec fn Match.is_full(self) -> Bool { @phase is :full }
 
 pub fn Match.new(id: MatchId) -> Match { Match { id } }
 
@@ -83,6 +93,8 @@ pub fn Match.seat_all(edit self, edit report: Report, newcomers: [(ClientId, Pla
     every _, seat in @seats { within_bands(a.1, seat.player) }
   }
 
+  claim @is_full()
+  claim every grant in report.grants() { (old report).grants().has(grant) or @honors(grant) }
   claim @seats.size == old @seats.size + newcomers.size
   claim every serial, seat in old @seats { @seats.get(serial) == seat }
   claim every serial, seat in @seats {
@@ -94,7 +106,15 @@ pub fn Match.seat_all(edit self, edit report: Report, newcomers: [(ClientId, Pla
   for (_, player) in newcomers { roster.members.push(Member { player }) }
   @tell_all(edit report, :refilled(roster))
   @phase = :full
-  for (client, player) in newcomers {
+  for at, (client, player) in newcomers {
+    invariant every grant in report.grants() { (old report).grants().has(grant) or @honors(grant) }
+    invariant @is_full() and @seats.size == old @seats.size + at
+    invariant every serial, seat in old @seats { @seats.get(serial) == seat }
+    invariant every serial, seat in @seats {
+      (old @seats).has(serial)
+        or (seat.occupant is :present(seated) and newcomers.has((seated, seat.player)))
+    }
+
     report.tell(client, :matched(roster))
     @give_seat(edit report, client, player)
   }
@@ -122,6 +142,8 @@ pub fn Match.resume(
   token: Token,
   now: MonotonicTime,
 ) {
+  claim every grant in report.grants() { (old report).grants().has(grant) or @honors(grant) }
+
   seat = @seats.get(token.serial) else fail Refusal.bad_token
   if seat.fingerprint != token.fingerprint or seat.has_expired(now) { fail Refusal.bad_token }
 
@@ -139,6 +161,7 @@ pub fn Match.resume(
 }
 
 pub fn Match.release_expired(edit self, edit report: Report, now: MonotonicTime) {
+  claim report.grants() == (old report).grants()
   claim @seats.size <= old @seats.size
   claim every serial, seat in old @seats {
     if seat.occupant is :held(until) and until <= now {
@@ -166,6 +189,8 @@ pub fn Match.finish(edit self, edit report: Report, serial: Serial) {
 }
 
 pub fn Match.cancel(edit self, edit report: Report) {
+  claim report.grants() == (old report).grants()
+
   report.log(:cancelled(@id))
   @tell_all(edit report, :cancelled(@id))
   @seats.clear()
@@ -174,6 +199,17 @@ pub fn Match.cancel(edit self, edit report: Report) {
 // Every token is made here, and is handed straight to the client who gets its seat.
 fn Match.give_seat(edit self, edit report: Report, client: ClientId, player: Player) {
   proved require every _, seat in @seats { within_bands(player, seat.player) }
+
+  claim every grant in report.grants() { (old report).grants().has(grant) or @honors(grant) }
+  claim @seats.size == old @seats.size + 1 and @phase == old @phase
+  claim @tokens_issued == old @tokens_issued + 1
+  claim @seats.get(@tokens_issued) is some(seat)
+    and seat.player == player
+    and seat.occupant == :present(client)
+
+  claim every serial: Serial {
+    serial == @tokens_issued or @seats.get(serial) == (old @seats).get(serial)
+  }
 
   @tokens_issued += 1
   token = tokens.mint(@id, @tokens_issued)
@@ -193,6 +229,8 @@ fn Match.announce_release(edit self, edit report: Report, name: Name, now: Monot
 }
 
 fn Match.tell_all(self, edit report: Report, notice: Notice) {
+  claim if notice is not :token(_) { report.grants() == (old report).grants() }
+
   for _, seat in @seats {
     if seat.occupant is :present(client) { report.tell(client, copy notice) }
   }

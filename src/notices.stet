@@ -1,7 +1,7 @@
 // What the lobby has to say. Its rules only collect this, and leave the sending to the hub.
 import ./journal { Event }
 import ./players { Band, ClientId, Name, Player }
-import ./tokens { MatchId, Token }
+import ./tokens { Fingerprint, MatchId, Serial, Token }
 
 pub table Refusal | explanation: Str {
   bad_command     | "the commands are join, resume, status, leave and done"
@@ -43,10 +43,37 @@ pub type Report {
   pub readonly events: List<Event> = [],
 }
 
-pub fn Report.new() -> Report { Report {} }
+// What proofs need to know of a token that's addressed to a client.
+pub data Grant { client: ClientId, match_id: MatchId, serial: Serial, fingerprint: Fingerprint }
+
+pub spec fn grant_in(client: ClientId, notice: Notice) -> Grant? {
+  :token(token) = notice else return none
+  Grant { client, match_id: token.match_id, serial: token.serial, fingerprint: token.fingerprint }
+}
+
+pub spec fn Report.grants(self) -> [Grant] {
+  opaque
+  @notices.filter_map(sent => grant_in(sent.0, sent.1))
+}
+
+pub fn Report.new() -> Report {
+  claim result.grants() == []
+
+  Report {}
+}
 
 pub fn Report.tell(edit self, client: ClientId, take notice: Notice) {
+  claim if grant_in(client, notice) is some(grant) {
+    @grants() == (old self).grants() + [grant]
+  } else {
+    @grants() == (old self).grants()
+  }
+
   @notices.push((client, notice))
 }
 
-pub fn Report.log(edit self, take event: Event) { @events.push(event) }
+pub fn Report.log(edit self, take event: Event) {
+  claim @grants() == (old self).grants()
+
+  @events.push(event)
+}
