@@ -7,5 +7,5 @@ limits src/main.stet
   // A token is made where a seat is given out, and becomes text only on its way to that client.
   only src/matches may use src/tokens.mint
   only src/protocol may use src/tokens.Token.spell_out
-  only src/hub may use src/protocol.format_notice
+  only src/outboxes may use src/protocol.format_notice
   only src/main, src/journal may use Log

@@ -28,7 +28,7 @@ test "a client that stops reading is cut off, and the others carry on" {
   }
 
   (outbox, _) = state.take_output(slow)
-  expect outbox.is_last and outbox.text.size < max_outbox_size + 100
+  expect outbox.is_last and outbox.text.size < outboxes.max_outbox_size + 100
 }
 
 test "a connection that has lost its seat can do nothing more" {

@@ -2,6 +2,7 @@
 import net
 import server/listener
 import ./hub { Hub }
+import ./outboxes
 import ./players { ClientId }
 
 const max_line_size = 256
@@ -38,7 +39,7 @@ pub fn handle_connection(edit connection: listener.Connection) {
     connection.mark_idle()
     line = connection.read_line_or(
       max_line_size,
-      hub.output_signal(session.client),
+      outboxes.output_signal(session.client),
       () => Hub.has_output(session.client),
     ) else continue
 

@@ -1,0 +1,58 @@
+// The text that each client has yet to be sent. It may hold a token, so it's private to this
+// module, and the only way to add to it is to post a notice.
+import tasks
+import ./lobby { Lobby }
+import ./notices { Notice }
+import ./players { ClientId }
+import ./protocol
+
+pub const max_outbox_size = 64 << 10  // A client that falls further behind than this is cut off.
+const output_added = tasks.Notify.new()
+
+// If `is_last` is set, the connection ends once the text is sent.
+pub data Outbox { text: Text = "", is_last: Bool = false }
+
+pub type Outboxes { by_client: Map<ClientId, Outbox> = Map(), clients_seen: Int = 0 }
+
+pub fn Outboxes.new() -> Outboxes { Outboxes {} }
+
+// Is woken whenever `has_output` becomes true for this client.
+pub fn output_signal(client: ClientId) -> tasks.Notify { output_added.derive(Int(client)) }
+
+pub fn Outboxes.open(edit self) -> ClientId {
+  @clients_seen += 1
+  client = ClientId(@clients_seen)
+  @by_client[client] = Outbox { text: "{protocol.format_notice(:welcome)}\n" }
+  client
+}
+
+pub fn Outboxes.close(edit self, client: ClientId) { @by_client.swap_remove(client) }
+
+pub fn Outboxes.is_ending(self, client: ClientId) -> Bool {
+  @by_client.get(client) is some(outbox) and outbox.is_last
+}
+
+pub fn Outboxes.has_output(self, client: ClientId) -> Bool {
+  @by_client.get(client) is some(outbox) and not outbox.text.is_empty()
+}
+
+pub fn Outboxes.take_output(edit self, client: ClientId) -> Outbox {
+  edit outbox = @by_client.get(client) else panic("a client has an outbox until it disconnects")
+  replace(edit outbox, Outbox {})
+}
+
+pub fn Outboxes.post(edit self, lobby: Lobby, client: ClientId, notice: Notice) {
+  edit outbox = @by_client.get(client) else return
+  if outbox.is_last { return }
+
+  outbox.text.add("{protocol.format_notice(notice)}\n")
+  outbox.is_last = outbox.text.size > max_outbox_size or ends_connection(notice, lobby, client)
+  output_signal(client).wake_all()
+}
+
+// A stranger who sends nonsense may be speaking some other protocol, or guessing at tokens. But a
+// typo shouldn't cost a player their place.
+fn ends_connection(notice: Notice, lobby: Lobby, client: ClientId) -> Bool {
+  notice is :replaced
+    or (notice is :refused(:bad_command | :bad_token) and not lobby.has_joined(client))
+}
