@@ -9,3 +9,4 @@ limits src/main.stet
   only src/protocol may use src/tokens.Token.spell_out
   only src/outboxes may use src/protocol.format_notice
   only src/main, src/journal may use Log
+  only src/hub may use src/journal.record

@@ -40,6 +40,8 @@ pub fn State.has_output(self, client: ClientId) -> Bool { @outboxes.has_output(c
 
 // Also returns whether the client has a place in the lobby.
 pub fn State.take_output(edit self, client: ClientId) -> (Outbox, Bool) {
+  claim (old @outboxes).of(client) == result.0
+
   (@outboxes.take_output(client), @lobby.has_joined(client))
 }
 

@@ -71,6 +71,13 @@ spec fn seats_only_waiters(before: Lobby, after: Lobby) -> Bool {
   }
 }
 
+// The client is connected, and has the seat that this token opens.
+pub spec fn Lobby.is_in_seat_of(self, client: ClientId, token: Token) -> Bool {
+  @seat_at(token.match_id, token.serial) is some(seat)
+    and seat.fingerprint == token.fingerprint
+    and seat.occupant == :present(client)
+}
+
 pub spec fn Lobby.honors(self, grant: Grant) -> Bool {
   @matches.get(grant.match_id) is some(game) and game.honors(grant)
 }

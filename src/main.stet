@@ -7,9 +7,18 @@ import tasks
 import server/config
 import server/listener
 import ./hub { Hub }
+import ./outboxes
 import ./players { Band }
+import ./protocol
 import ./rules { Interval, MatchSize, Quota, Rules, Wait }
 import ./talk
+import ./tokens
+
+// A token's text has one way out, and each function on that way has claims about it.
+claim never uses tokens.Token.spell_out except [protocol.format_notice]
+claim never uses protocol.format_notice except [outboxes.Outboxes.open, outboxes.Outboxes.post]
+claim never uses outboxes.Outboxes.take_output except [hub.State.take_output]
+claim never uses Hub.take_output except [talk.handle_connection]
 
 // A game lobby that matches players by rating.
 data Options is cli.Cli {

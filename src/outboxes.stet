@@ -13,6 +13,19 @@ const output_added = tasks.Notify.new()
 pub data Outbox { text: Text = "", is_last: Bool = false }
 
 pub type Outboxes { by_client: Map<ClientId, Outbox> = Map(), clients_seen: Int = 0 }
+  claim every client, _ in @by_client { Int(client) <= @clients_seen }
+  claim every method { @clients_seen >= old @clients_seen }
+
+  // Only a notice that's posted adds to an outbox that's open.
+  claim every method except [open, post] {
+    every client, outbox in @by_client { outbox.text == "" or (old self).of(client) == outbox }
+  }
+
+pub spec fn Outboxes.of(self, client: ClientId) -> Outbox? { @by_client.get(client) }
+
+spec fn changes_only(client: ClientId, before: Outboxes, after: Outboxes) -> Bool {
+  every other: ClientId { other == client or after.of(other) == before.of(other) }
+}
 
 pub fn Outboxes.new() -> Outboxes { Outboxes {} }
 
@@ -20,9 +33,14 @@ pub fn Outboxes.new() -> Outboxes { Outboxes {} }
 pub fn output_signal(client: ClientId) -> tasks.Notify { output_added.derive(Int(client)) }
 
 pub fn Outboxes.open(edit self) -> ClientId {
+  // No id is given out twice, so a new connection never inherits another's outbox or seat.
+  claim old @clients_seen < Int(result) <= @clients_seen
+  claim changes_only(result, old self, self)
+  claim @of(result) is some(outbox) and outbox.text == line_for(:welcome)
+
   @clients_seen += 1
   client = ClientId(@clients_seen)
-  @by_client[client] = Outbox { text: "{protocol.format_notice(:welcome)}\n" }
+  @by_client[client] = Outbox { text: line_for(:welcome) }
   client
 }
 
@@ -37,18 +55,34 @@ pub fn Outboxes.has_output(self, client: ClientId) -> Bool {
 }
 
 pub fn Outboxes.take_output(edit self, client: ClientId) -> Outbox {
+  claim (old self).of(client) == result and @of(client) == Outbox {}
+  claim changes_only(client, old self, self)
+
   edit outbox = @by_client.get(client) else panic("a client has an outbox until it disconnects")
   replace(edit outbox, Outbox {})
 }
 
 pub fn Outboxes.post(edit self, lobby: Lobby, client: ClientId, notice: Notice) {
+  // A token is only posted to the client who is in the seat that it opens.
+  proved require if notice is :token(token) { lobby.is_in_seat_of(client, token) }
+
+  // That client's outbox gains this notice, and nobody else's changes.
+  claim changes_only(client, old self, self)
+  claim if (old self).of(client) is some(before) and not before.is_last {
+    @of(client) is some(after) and after.text == before.text + line_for(notice)
+  } else {
+    @of(client) == (old self).of(client)
+  }
+
   edit outbox = @by_client.get(client) else return
   if outbox.is_last { return }
 
-  outbox.text.add("{protocol.format_notice(notice)}\n")
+  outbox.text.add(line_for(notice))
   outbox.is_last = outbox.text.size > max_outbox_size or ends_connection(notice, lobby, client)
   output_signal(client).wake_all()
 }
+
+fn line_for(notice: Notice) -> Text { "{protocol.format_notice(notice)}\n" }
 
 // A stranger who sends nonsense may be speaking some other protocol, or guessing at tokens. But a
 // typo shouldn't cost a player their place.

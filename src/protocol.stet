@@ -25,6 +25,9 @@ pub fn parse_command(line: [u8]) -> Command? fails Refusal {
 fn parse_rating(word: Str) -> Rating? { Rating.of(try word.parse_digits(10)) }
 
 pub fn format_notice(notice: Notice) -> Text {
+  // No other kind of notice shows a token.
+  claim before Token.spell_out(_) { notice is :token(_) }
+
   match notice {
     :welcome => "welcome send join NAME RATING, or resume TOKEN"
     :idle => "idle"

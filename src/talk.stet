@@ -25,6 +25,12 @@ pub fn handle_connection(edit connection: listener.Connection) {
     Hub.connect returned client and last listener.Connection.source returned source
   }
 
+  // It sends nothing but what the hub had for that client.
+  claim before Hub.take_output(client) { Hub.connect returned client }
+  claim before listener.Connection.send(_, bytes) {
+    last Hub.take_output returned (outbox, _) and bytes == outbox.text.bytes
+  }
+
   session = Session { client: Hub.connect() }
   var last_heard = Clock.monotonic()
   loop {
