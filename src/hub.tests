@@ -1,3 +1,8 @@
+import random
+import system { FakeLog }
+
+with Log = FakeLog {}
+
 const usual = Rules {
   match_size: 2,
   initial_band: 50,
@@ -63,4 +68,71 @@ test "a line that is no command gets one line back, which doesn't repeat it" (li
   state.receive(client, 0, concat(["marker", line]))
   text = state.take_output(client).0.text
   expect text.lines().size == 1 and not text.contains("marker")
+}
+
+// Five connections type random lines, many of which hold a token that someone was sent. Returns
+// all that they were sent and all that was logged, less the secret of each `token` line.
+fn play_without_secrets(seed: u32) -> List<Text> {
+  var state = new(Rules { ..usual, grace: 3s, refill_wait: 2s, max_per_address: 10 })
+  var rng = random.new(seed), clients = List.filled_by(5, _ => state.connect())
+  var sent_tokens = List<Text>(), transcript = List<Text>()
+  for _ in 0..200 {
+    at = rng.below(5)
+    token = rng.choice(sent_tokens.last_items(4)) else "1-1-0"
+    var hangs_up = false
+    match rng.below(10) {
+      0 => hangs_up = true
+      1..=2 => {
+        _ = tasks.sleep(1s)
+        state.tick()
+      }
+      else => state.receive(clients[at], 0, random_line(edit rng, token))
+    }
+
+    for number, edit client in clients {
+      (outbox, _) = state.take_output(client)
+      var previous = ""
+      for line in outbox.text.lines() {
+        if line.strip_prefix("token ") is some(text) {
+          expect previous.starts_with("matched ") or previous.starts_with("resumed ")
+          expect not sent_tokens.has(text)
+          sent_tokens.push(text)
+          transcript.push("{number}: {line.cut_last('-').0}")
+        } else {
+          transcript.push("{number}: {line}")
+        }
+
+        previous = line
+      }
+
+      if outbox.is_last or (hangs_up and number == at) {
+        state.disconnect(client)
+        client = state.connect()
+      }
+    }
+  }
+
+  expect not sent_tokens.is_empty()
+  transcript + replace(edit Log.lines, [])
+}
+
+fn random_line(edit rng: random.Rng, token: Str) -> Text {
+  (seat, secret) = token.cut_last('-')
+  match rng.below(16) {
+    0..=4 => "join p{rng.below(8)} {1500 + 20 * rng.below(4)}"
+    5..=6 => "resume {token}"
+    7 => "resume {seat}-{"0".repeat(32)}"
+    8 => "resume {1 + rng.below(3)}-{1 + rng.below(3)}-{secret else ""}"
+    9 => "join {secret else ""} 1500"
+    10 => "join p0 {token}"
+    11 => "{token}"
+    12..=13 => "status"
+    14 => "leave"
+    else => "done"
+  }
+}
+
+// The two runs differ only in the secrets that they draw.
+test "no line but a token's own depends on a secret, and nor does the log" (seed: u32) {
+  expect play_without_secrets(seed) == play_without_secrets(seed)
 }
