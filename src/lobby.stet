@@ -24,6 +24,18 @@ pub type Lobby {
   claim every _, game in @matches { game.seats.size <= @rules.match_size }
   claim every method { no_token_revives(old self, self) }
 
+  // A connection has one place at most, in the queue or in a match.
+  claim every _, game in @matches {
+    every client, _ in @queue { not game.has_client(client) }
+  }
+  claim every one, a in @matches {
+    every other, b in @matches {
+      every _, seat in a.seats {
+        if seat.occupant is :present(client) and b.has_client(client) { one == other }
+      }
+    }
+  }
+
   // The exceptions say which held seats they may touch.
   claim every method except [resume, advance, release_expired_seats] {
     keeps_held_seats(old self, self, MonotonicTime.distant_past())
@@ -97,6 +109,8 @@ spec fn Lobby.has_filled(self, report: Report) -> Bool {
 pub fn Lobby.new(rules: Rules) -> Lobby { Lobby { rules } }
 
 pub fn Lobby.has_joined(self, client: ClientId) -> Bool {
+  claim result == (@queue.has(client) or any _, game in @matches { game.has_client(client) })
+
   @queue.has(client) or @seat_of(client) is not none
 }
 
@@ -307,6 +321,8 @@ fn Lobby.pick_waiters(
 ) -> List<(ClientId, Player)>? {
   claim if result is some(group) {
     group.size == needed
+      and matches.are_distinct(group)
+      and (every a in group { except != a.0 })
       and (every a in group { @queue.get(a.0) is some(waiter) and waiter.player == a.1 })
       and (every a in group {
         every b in group { within_bands(a.1, b.1) }
@@ -320,6 +336,11 @@ fn Lobby.pick_waiters(
   for client, waiter in @queue {
     invariant clients.size == candidates.size and every at in 0..clients.size {
       @queue.get(clients[at]) is some(picked) and picked.player == candidates[at]
+    }
+
+    invariant every at in 0..clients.size { except != clients[at] and not _rest.has(clients[at]) }
+    invariant every i in 0..clients.size {
+      every j in 0..i { clients[j] != clients[i] }
     }
 
     if except != client and grouping.fits_all(waiter.player, core) {

@@ -26,6 +26,11 @@ pub type Match {
   claim every _, a in @seats {
     every _, b in @seats { within_bands(a.player, b.player) }
   }
+  claim every one, a in @seats {
+    every other, b in @seats {
+      if a.occupant is :present(_) and a.occupant == b.occupant { one == other }
+    }
+  }
   claim every method { follows(old self, self) }
 
 // A serial that has lost its seat never gets one again.
@@ -41,6 +46,16 @@ pub spec fn Match.honors(self, grant: Grant) -> Bool {
     and @seats.get(grant.serial) is some(seat)
     and seat.fingerprint == grant.fingerprint
     and seat.occupant == :present(grant.client)
+}
+
+pub spec fn Match.has_client(self, client: ClientId) -> Bool {
+  any _, seat in @seats { seat.occupant == :present(client) }
+}
+
+pub spec fn are_distinct(group: [(ClientId, Player)]) -> Bool {
+  every i in 0..group.size {
+    every j in 0..i { group[j].0 != group[i].0 }
+  }
 }
 
 pub spec fn Match.is_full(self) -> Bool { @phase is :full }
@@ -85,6 +100,7 @@ pub fn Match.is_due_to_cancel(self, now: MonotonicTime, refill_wait: Duration) -
 
 // The newcomers have to fill every empty seat.
 pub fn Match.seat_all(edit self, edit report: Report, newcomers: [(ClientId, Player)]) {
+  proved require are_distinct(newcomers) and every a in newcomers { not @has_client(a.0) }
   proved require every a in newcomers {
     every b in newcomers { within_bands(a.1, b.1) }
   }
@@ -108,6 +124,7 @@ pub fn Match.seat_all(edit self, edit report: Report, newcomers: [(ClientId, Pla
   @phase = :full
   for at, (client, player) in newcomers {
     invariant every grant in report.grants() { (old report).grants().has(grant) or @honors(grant) }
+    invariant every later in at..newcomers.size { not @has_client(newcomers[later].0) }
     invariant @is_full() and @seats.size == old @seats.size + at
     invariant every serial, seat in old @seats { @seats.get(serial) == seat }
     invariant every serial, seat in @seats {
@@ -142,6 +159,7 @@ pub fn Match.resume(
   token: Token,
   now: MonotonicTime,
 ) {
+  proved require not @has_client(client)
   claim every grant in report.grants() { (old report).grants().has(grant) or @honors(grant) }
 
   seat = @seats.get(token.serial) else fail Refusal.bad_token
@@ -198,6 +216,7 @@ pub fn Match.cancel(edit self, edit report: Report) {
 
 // Every token is made here, and is handed straight to the client who gets its seat.
 fn Match.give_seat(edit self, edit report: Report, client: ClientId, player: Player) {
+  proved require not @has_client(client)
   proved require every _, seat in @seats { within_bands(player, seat.player) }
 
   claim every grant in report.grants() { (old report).grants().has(grant) or @honors(grant) }
