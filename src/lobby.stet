@@ -18,11 +18,24 @@ pub type Lobby {
   claim every _, waiter in @queue { waiter.player.band <= @rules.max_band }
   claim every method { @rules == old @rules }
   claim every method { no_band_narrows(old @queue, @queue) }
+  claim every method except [join, advance, widen_bands] {
+    every client, waiter in @queue { (old @queue).get(client) == waiter }
+  }
   claim every method except [join] {
     every client, _ in @queue { (old @queue).has(client) }
   }
   claim every _, game in @matches { game.seats.size <= @rules.match_size }
+  claim every method {
+    every id, game in @matches {
+      (old @matches).has(id) or game.seats.size == @rules.match_size
+    }
+  }
   claim every method { no_token_revives(old self, self) }
+
+  // The exceptions say whom they seat.
+  claim every method except [join, resume, disconnect, advance] {
+    seats_only_waiters(old self, self)
+  }
 
   // A connection has one place at most, in the queue or in a match.
   claim every _, game in @matches {
@@ -83,6 +96,28 @@ spec fn seats_only_waiters(before: Lobby, after: Lobby) -> Bool {
   }
 }
 
+// `player` is this waiter, with the band that their wait has earned by `now`.
+spec fn is_widened(waiter: Waiter, player: Player, rules: Rules, now: MonotonicTime) -> Bool {
+  player.band == max(waiter.player.band, rules.band_after(now - waiter.joined_at))
+    and player == Player { ..waiter.player, band: player.band }
+}
+
+spec fn has_no_expired_seats(lobby: Lobby, now: MonotonicTime) -> Bool {
+  every _, game in lobby.matches {
+    every _, seat in game.seats { not (seat.occupant is :held(until) and until <= now) }
+  }
+}
+
+// Whatever a client does, each other player's seat and place in the queue are as they were.
+spec fn leaves_others_alone(client: ClientId, before: Lobby, after: Lobby) -> Bool {
+  (every other, waiter in before.queue { other == client or after.queue.get(other) == waiter })
+    and every id, game in before.matches {
+      every serial, seat in game.seats {
+        seat.occupant == :present(client) or after.seat_at(id, serial) == seat
+      }
+    }
+}
+
 // The client is connected, and has the seat that this token opens.
 pub spec fn Lobby.is_in_seat_of(self, client: ClientId, token: Token) -> Bool {
   @seat_at(token.match_id, token.serial) is some(seat)
@@ -123,6 +158,19 @@ pub fn Lobby.join(
   source: u64,
   now: MonotonicTime,
 ) {
+  // Anyone else who is seated was waiting, and the newcomer has the band that everyone starts with.
+  claim every id, game in @matches {
+    every serial, seat in game.seats {
+      (old self).seat_at(id, serial) == seat
+        or (seat.occupant is :present(seated)
+          and if seated == client {
+            seat.player == Player { name, rating, band: @rules.initial_band, source }
+          } else {
+            (old @queue).get(seated) is some(waiter) and waiter.player == seat.player
+          })
+    }
+  }
+
   claim if (old report).grants() == [] { @may_send(report) }
 
   if @refusal_to_join(client, name, source) is some(refusal) { fail refusal }
@@ -159,6 +207,14 @@ pub fn Lobby.resume(
       and restored.occupant == :present(client)
   }
 
+  // No other seat is given out.
+  claim every id, game in @matches {
+    every serial, seat in game.seats {
+      (old self).seat_at(id, serial) == seat
+        or (succeeds and id == token.match_id and serial == game.tokens_issued)
+    }
+  }
+
   // No other seat is touched.
   claim every id, game in old @matches {
     every serial, seat in game.seats {
@@ -180,6 +236,7 @@ pub fn Lobby.tell_status(self, edit report: Report, client: ClientId) {
 }
 
 pub fn Lobby.leave(edit self, edit report: Report, client: ClientId, now: MonotonicTime) {
+  claim leaves_others_alone(client, old self, self)
   claim report.grants() == (old report).grants()
 
   if not @has_joined(client) { fail Refusal.not_joined }
@@ -190,6 +247,7 @@ pub fn Lobby.leave(edit self, edit report: Report, client: ClientId, now: Monoto
 
 // Leaves a match whose game has ended, so that nobody is seated in the player's place.
 pub fn Lobby.finish(edit self, edit report: Report, client: ClientId) {
+  claim leaves_others_alone(client, old self, self)
   claim report.grants() == (old report).grants()
 
   (id, serial) = @seat_of(client) else fail Refusal.not_seated
@@ -199,7 +257,12 @@ pub fn Lobby.finish(edit self, edit report: Report, client: ClientId) {
 
 // A seat is held for the grace period, but a place in the queue isn't.
 pub fn Lobby.disconnect(edit self, edit report: Report, client: ClientId, now: MonotonicTime) {
+  claim leaves_others_alone(client, old self, self)
   claim report.grants() == (old report).grants()
+  claim every id, game in @matches {
+    every serial, _ in game.seats { (old self).seat_at(id, serial) is not none }
+  }
+
   claim if (old self).seat_of(client) is some((id, serial))
       and (old self).seat_at(id, serial) is some(seat) {
     @seat_at(id, serial) == Seat { ..seat, occupant: :held(now + @rules.grace) }
@@ -214,22 +277,48 @@ pub fn Lobby.advance(edit self, edit report: Report, now: MonotonicTime) {
   claim if (old report).grants() == [] { @may_send(report) }
   claim keeps_held_seats(old self, self, now)
 
+  // Whoever is seated was waiting, and has the band that their wait has earned.
+  claim every id, game in @matches {
+    every serial, seat in game.seats {
+      (old self).seat_at(id, serial) == seat
+        or (seat.occupant is :present(client)
+          and (old @queue).get(client) is some(waiter)
+          and is_widened(waiter, seat.player, @rules, now))
+    }
+  }
+
+  // So has whoever still waits, and no seat is held past its grace.
+  claim every client, waiter in @queue {
+    (old @queue).get(client) is some(earlier) and is_widened(earlier, waiter.player, @rules, now)
+  }
+
+  claim has_no_expired_seats(self, now)
+
   // Short-handed matches get the first pick of the queue.
   claim before Lobby.try_to_match { Lobby.refill_matches returned _ }
 
   widened = @widen_bands(edit report, now)
+  spec with_bands = self
   @release_expired_seats(edit report, now)
   prove keeps_held_seats(old self, self, now), no_token_revives(old self, self)
+  prove seats_only_waiters(with_bands, self), has_no_expired_seats(self, now)
+  prove every client, waiter in @queue { with_bands.queue.get(client) == waiter }
   @refill_matches(edit report)
   prove keeps_held_seats(old self, self, now), no_token_revives(old self, self)
+  prove seats_only_waiters(with_bands, self), has_no_expired_seats(self, now)
+  prove every client, waiter in @queue { with_bands.queue.get(client) == waiter }
   @cancel_matches(edit report, now)
   prove keeps_held_seats(old self, self, now), no_token_revives(old self, self)
+  prove seats_only_waiters(with_bands, self), has_no_expired_seats(self, now)
+  prove every client, waiter in @queue { with_bands.queue.get(client) == waiter }
 
   // No match could form before, so any that can now includes a player whose band has widened.
   @form_matches(edit report, widened)
+  prove seats_only_waiters(with_bands, self)
 }
 
 fn Lobby.release_expired_seats(edit self, edit report: Report, now: MonotonicTime) {
+  claim has_no_expired_seats(self, now)
   claim report.grants() == (old report).grants()
   claim keeps_held_seats(old self, self, now)
 
@@ -239,7 +328,16 @@ fn Lobby.release_expired_seats(edit self, edit report: Report, now: MonotonicTim
 fn Lobby.refill_matches(edit self, edit report: Report) {
   claim if (old self).has_filled(old report) { @has_filled(report) }
 
-  for id in @matches.keys() { @try_to_refill(edit report, id) }
+  for id in @matches.keys() {
+    invariant seats_only_waiters(old self, self)
+    invariant every other, waiter in @queue { (old @queue).get(other) == waiter }
+    invariant no_token_revives(old self, self)
+    invariant keeps_held_seats(old self, self, MonotonicTime.distant_past())
+    invariant @rules == old @rules
+    invariant every each_id, _ in @matches { (old @matches).has(each_id) }
+
+    @try_to_refill(edit report, id)
+  }
 }
 
 fn Lobby.cancel_matches(edit self, edit report: Report, now: MonotonicTime) {
@@ -252,17 +350,42 @@ fn Lobby.cancel_matches(edit self, edit report: Report, now: MonotonicTime) {
     if game.is_due_to_cancel(now, @rules.refill_wait) { game.cancel(edit report) }
   }
 
+  prove every id, earlier in old @matches {
+    @matches.get(id) is some(game)
+      and (identical(game, earlier)
+        or (earlier.is_due_to_cancel(now, @rules.refill_wait) and game.seats.is_empty()))
+  }
+
   @matches.retain((_, game) => not game.seats.is_empty())
 }
 
 fn Lobby.form_matches(edit self, edit report: Report, clients: [ClientId]) {
   claim if (old self).may_send(old report) { @may_send(report) }
 
-  for client in clients { @try_to_match(edit report, client) }
+  for client in clients {
+    invariant seats_only_waiters(old self, self)
+    invariant every other, waiter in @queue { (old @queue).get(other) == waiter }
+    invariant no_token_revives(old self, self)
+    invariant keeps_held_seats(old self, self, MonotonicTime.distant_past())
+    invariant @rules == old @rules
+    invariant every id, game in @matches {
+      if (old @matches).get(id) is some(earlier) {
+        identical(game, earlier)
+      } else {
+        game.seats.size == @rules.match_size
+      }
+    }
+
+    @try_to_match(edit report, client)
+  }
 }
 
 // Returns the clients whose bands changed.
 fn Lobby.widen_bands(edit self, edit report: Report, now: MonotonicTime) -> List<ClientId> {
+  claim every client, waiter in @queue {
+    (old @queue).get(client) is some(earlier) and is_widened(earlier, waiter.player, @rules, now)
+  }
+
   claim report.grants() == (old report).grants()
 
   var widened = List<ClientId>()
@@ -281,10 +404,7 @@ fn Lobby.widen_bands(edit self, edit report: Report, now: MonotonicTime) -> List
 // Forms a match around this client, if it's still waiting and enough others fit.
 fn Lobby.try_to_match(edit self, edit report: Report, client: ClientId) {
   claim if (old self).may_send(old report) { @may_send(report) }
-  claim seats_only_waiters(old self, self)
-  claim every id, game in @matches {
-    (old @matches).has(id) or game.seats.size == @rules.match_size
-  }
+  claim every id, game in old @matches { identical(@matches.get(id), game) }
 
   waiter = @queue.get(client) else return
   var group = @pick_waiters([waiter.player], @rules.match_size - 1, except: client) else return
@@ -302,7 +422,8 @@ fn Lobby.try_to_match(edit self, edit report: Report, client: ClientId) {
 // a match that's then cancelled for want of another.
 fn Lobby.try_to_refill(edit self, edit report: Report, id: MatchId) {
   claim if (old self).has_filled(old report) { @has_filled(report) }
-  claim seats_only_waiters(old self, self)
+
+  claim every other, _ in @matches { (old @matches).has(other) }
 
   game = @matches.get(id) else return
   if not game.wants_refill() { return }

@@ -33,11 +33,17 @@ pub type Match {
   }
   claim every method { follows(old self, self) }
 
-// A serial that has lost its seat never gets one again.
+// A serial keeps its player and its token, and one that has lost its seat never gets one again.
 pub spec fn follows(before: Match, after: Match) -> Bool {
   after.id == before.id
     and after.tokens_issued >= before.tokens_issued
-    and every serial, _ in after.seats { before.seats.has(serial) or serial > before.tokens_issued }
+    and every serial, seat in after.seats {
+      if before.seats.get(serial) is some(earlier) {
+        seat.player == earlier.player and seat.fingerprint == earlier.fingerprint
+      } else {
+        serial > before.tokens_issued
+      }
+    }
 }
 
 // The token opens a seat of this match, and its addressee is the client who is in that seat.
