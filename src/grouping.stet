@@ -2,6 +2,8 @@
 //
 // Every pair in a group is within both players' bands exactly when each player's band covers the
 // group's whole spread of ratings. So the search tries each spread, and not each subset.
+part grouping_proofs
+
 import ./players { Player, Rating }
 
 pub spec fn within_bands(a: Player, b: Player) -> Bool {
@@ -12,23 +14,45 @@ pub spec fn within_bands(a: Player, b: Player) -> Bool {
 // favors the earliest candidate, then the next earliest, and so on.
 pub fn complete(core: [Player], candidates: [Player], needed: Size) -> List<Size>? {
   claim if result is some(picks) { picks.size == needed and is_group(core, candidates, picks) }
+  claim if result is none {
+    every low: Rating {
+      every high: Rating { not is_spread(core, candidates, needed, low, high) }
+    }
+  }
 
   if candidates.size < needed { return none }
   var ratings = core.map(player => player.rating) + candidates.map(player => player.rating)
   ratings.sort()
   ratings.dedup()
+  prove every player in core { ratings.has(player.rating) }
+  prove every player in candidates { ratings.has(player.rating) }
 
   // Most searches fail, and this usually shows it without trying any pair of ends.
-  lows = ratings.filter(
-    low => has_enough(core, candidates, needed, player => 0 <= player.rating - low <= player.band)
-  )
-  highs = ratings.filter(
-    high => has_enough(core, candidates, needed, player => 0 <= high - player.rating <= player.band)
-  )
+  lows = ratings.filter(low => could_be_lowest(core, candidates, needed, low))
+  highs = ratings.filter(high => could_be_highest(core, candidates, needed, high))
+  prove every low: Rating {
+    every high: Rating {
+      if is_spread(core, candidates, needed, low, high) { lows.has(low) and highs.has(high) }
+    }
+  } by {
+    each_end_has_enough(core, candidates, needed, low, high)
+  }
 
   var best: List<Size>? = none
-  for low in lows {
-    for high in highs {
+  for i, low in lows {
+    invariant if best is none {
+      every tried in lows[..i] {
+        every high in highs { not enough_cover(core, candidates, needed, tried, high) }
+      }
+    }
+
+    for j, high in highs {
+      invariant if best is none {
+        (every tried in lows[..i] {
+          every other in highs { not enough_cover(core, candidates, needed, tried, other) }
+        }) and every tried in highs[..j] { not enough_cover(core, candidates, needed, low, tried) }
+      }
+
       picks = pick_between(core, candidates, needed, low, high) else continue
       if best is some(earlier) and earlier <= picks { continue }
       best = picks
@@ -58,6 +82,42 @@ pub spec fn is_group(core: [Player], candidates: [Player], picks: [Size]) -> Boo
     })
 }
 
+// Some player has each of these two ratings, and enough players' bands cover both.
+pub spec fn is_spread(
+  core: [Player],
+  candidates: [Player],
+  needed: Size,
+  low: Rating,
+  high: Rating,
+) -> Bool {
+  (has_rating(core, low) or has_rating(candidates, low))
+    and (has_rating(core, high) or has_rating(candidates, high))
+    and enough_cover(core, candidates, needed, low, high)
+}
+
+spec fn has_rating(group: [Player], rating: Rating) -> Bool {
+  any player in group { player.rating == rating }
+}
+
+spec fn enough_cover(
+  core: [Player],
+  candidates: [Player],
+  needed: Size,
+  low: Rating,
+  high: Rating,
+) -> Bool {
+  (every player in core { covers(player, low, high) })
+    and candidates.count(player => covers(player, low, high)) >= needed
+}
+
+fn could_be_lowest(core: [Player], candidates: [Player], needed: Size, low: Rating) -> Bool {
+  has_enough(core, candidates, needed, player => 0 <= player.rating - low <= player.band)
+}
+
+fn could_be_highest(core: [Player], candidates: [Player], needed: Size, high: Rating) -> Bool {
+  has_enough(core, candidates, needed, player => 0 <= high - player.rating <= player.band)
+}
+
 fn has_enough(
   core: [Player],
   candidates: [Player],
@@ -75,10 +135,13 @@ fn pick_between(
   high: Rating,
 ) -> List<Size>? {
   claim if result is some(picks) { picks.size == needed and is_group(core, candidates, picks) }
+  claim (result is not none) == enough_cover(core, candidates, needed, low, high)
 
   if not core.all(player => covers(player, low, high)) { return none }
   var picks = List<Size>()
   for at, candidate in candidates {
+    invariant picks.size == min(needed, candidates[..at].count(player => covers(player, low, high)))
+
     if picks.size < needed and covers(candidate, low, high) { picks.push(at) }
   }
 

@@ -1,0 +1,62 @@
+// Proves that the search, for all its shortcuts, never misses a group.
+part of grouping
+
+// If any of the candidates make a group with the core, then the search finds as many that do.
+pub proof fn no_group_is_missed(core: [Player], candidates: [Player], picks: [Size]) {
+  require not core.is_empty(), core.size + picks.size <= Size.max_items()
+  require is_group(core, candidates, picks)
+  require every a in core {
+    every b in core { within_bands(a, b) }
+  }
+
+  claim complete(core, candidates, picks.size) is not none
+
+  group = core + picks.map(at => candidates[at])
+  prove every a in group {
+    every b in group { within_bands(a, b) }
+  }
+
+  prove every player in group { core.has(player) or candidates.has(player) }
+  if group.min_by(player => player.rating) is some(lowest)
+      and group.max_by(player => player.rating) is some(highest) {
+    prove every player in group { covers(player, lowest.rating, highest.rating) }
+    prove every at in picks { covers(candidates[at], lowest.rating, highest.rating) }
+    picks_are_counted(candidates, picks, lowest.rating, highest.rating)
+    prove is_spread(core, candidates, picks.size, lowest.rating, highest.rating)
+  }
+}
+
+proof fn picks_are_counted(candidates: [Player], picks: [Size], low: Rating, high: Rating) {
+  require every at in picks { at < candidates.size and covers(candidates[at], low, high) }
+  require every i in 0..picks.size {
+    every j in 0..i { picks[j] < picks[i] }
+  }
+
+  claim candidates.count(player => covers(player, low, high)) >= picks.size
+
+  if picks.last() is some(last) {
+    picks_are_counted(candidates[..last], picks[..picks.size - 1], low, high)
+    count_join(candidates[..last], candidates[last..], player => covers(player, low, high))
+    count_range(candidates[last..], player => covers(player, low, high))
+  }
+}
+
+// So the test of each end by itself rules out no spread that would have worked.
+proof fn each_end_has_enough(
+  core: [Player],
+  candidates: [Player],
+  needed: Size,
+  low: Rating,
+  high: Rating,
+) {
+  require candidates.size <= Size.max_items(), core.size <= Size.max_items()
+  claim if enough_cover(core, candidates, needed, low, high) {
+    could_be_lowest(core, candidates, needed, low)
+      and could_be_highest(core, candidates, needed, high)
+  }
+
+  prove candidates.count(player => covers(player, low, high))
+    <= candidates.count(player => 0 <= player.rating - low <= player.band)
+  prove candidates.count(player => covers(player, low, high))
+    <= candidates.count(player => 0 <= high - player.rating <= player.band)
+}
