@@ -34,6 +34,15 @@ test "a client that stops reading is cut off, and the others carry on" {
 
   (outbox, _) = state.take_output(slow)
   expect outbox.is_last and outbox.text.size < outboxes.max_outbox_size + 100
+  expect outbox.text.size > 64 << 10
+}
+
+test "what a connection hadn't read is forgotten when it ends" {
+  var state = new(usual)
+  client = state.connect()
+  expect state.has_output(client)
+  state.disconnect(client)
+  expect not state.has_output(client)
 }
 
 test "a connection that has lost its seat can do nothing more" {

@@ -1,7 +1,7 @@
 // These tests run the real main on a simulated network and clock.
 import system { FakeEnv }
 import tasks
-import server/scenarios { checkpoint, close, send_sigterm, wait, write_bytes }
+import server/scenarios { checkpoint, close, send_sigterm, wait, write_bytes, write_bytes_until }
 
 fn with_lobby(flags: [Str], scene: fn()) {
   var settings: List<Str> = ["--listen", "127.0.0.1:8090"]
@@ -91,6 +91,49 @@ test "silence ends only a connection that hasn't joined" with scenarios {
   })
 }
 
+test "a bad token doesn't cost a player their place" with scenarios {
+  with_lobby([], () => {
+    _ = send("a", "join ann 1500\n")
+    expect is_error(send("a", "resume nonsense\n"), "bad_token")
+    expect send("a", "status\n") == "queued ann 1500 band 50\n"
+  })
+}
+
+test "each line gives a connection that hasn't joined another minute" with scenarios {
+  with_lobby([], () => {
+    for _ in 0..2 {
+      expect send("a", "status\n") == "idle\n"
+      wait(59s)
+    }
+
+    expect receive("a") == ""
+    wait(1s)
+    expect receive("a") == "bye idle\n"
+  })
+}
+
+test "a line of over 256 bytes is a drop, and the seat is held" with scenarios {
+  with_lobby([], () => {
+    (token, _) = match_ann_and_bob()
+    expect send("a", "{"status".pad_end(256)}\n") == "seated 1 ann:1500 bob:1520\n"
+    expect send("a", "{"status".pad_end(257)}\n") == "bye too_long\n"
+    expect receive("b") == "dropped ann held 30s\n"
+    expect send("a2", "resume {token}\n").starts_with("resumed 1 ")
+  })
+}
+
+test "a minute's stall in the middle of a line is a drop, and the seat is held" with scenarios {
+  with_lobby([], () => {
+    (token, _) = match_ann_and_bob()
+    _ = send("a", "sta")
+    wait(59s)
+    expect receive("b") == ""
+    wait(1s)
+    expect receive("b") == "dropped ann held 30s\n"
+    expect send("a2", "resume {token}\n").starts_with("resumed 1 ")
+  })
+}
+
 test "a shutdown doesn't wait for players" with scenarios {
   with_lobby([], () => {
     _ = send("a", "join ann 1500\n")
@@ -113,6 +156,13 @@ test "a waiting player is told each time that their band widens" with scenarios 
     scenarios.move_clock(-1h)
     wait(20s)
     expect send("a", "status\n") == "band 120\nqueued ann 1500 band 120\n"
+  })
+}
+
+test "bands are widened ten times a second" with scenarios {
+  with_lobby(["--band=0", "--widen-by=1", "--widen-every=100ms", "--max-band=4"], () => {
+    heard = write_bytes_until("a", "join ann 1500\n", 1s, reply => reply.bytes().contains("band 4"))
+    expect heard.bytes().ends_with("band 0\nband 1\nband 2\nband 3\nband 4\n")
   })
 }
 
@@ -422,6 +472,7 @@ test "two empty seats are refilled together" with scenarios {
 
 test "a finished match is neither refilled nor cancelled, and still holds seats" with scenarios {
   with_lobby(["--widen-by", "0"], () => {
+    since = checkpoint()
     (_, token) = match_ann_and_bob()
     expect send("a", "done\n") == "left\n"
     expect is_error(send("a", "done\n"), "not_seated")
@@ -429,6 +480,7 @@ test "a finished match is neither refilled nor cancelled, and still holds seats"
     wait(20s)
     expect receive("a") == ""
     expect receive("b") == "finished ann\n"
+    expect since.was_logged(`player finished match=1 player="ann"`)
 
     close("b")
     expect send("b2", "resume {token}\n").starts_with("resumed 1 bob:1520\n")
