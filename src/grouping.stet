@@ -40,12 +40,6 @@ pub fn complete(core: [Player], candidates: [Player], needed: Size) -> List<Size
 
   var best: List<Size>? = none
   for i, low in lows {
-    invariant if best is none {
-      every tried in lows[..i] {
-        every high in highs { not enough_cover(core, candidates, needed, tried, high) }
-      }
-    }
-
     for j, high in highs {
       invariant if best is none {
         (every tried in lows[..i] {

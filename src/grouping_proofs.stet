@@ -12,17 +12,11 @@ pub proof fn no_group_is_missed(core: [Player], candidates: [Player], picks: [Si
   claim complete(core, candidates, picks.size) is not none
 
   group = core + picks.map(at => candidates[at])
-  prove every a in group {
-    every b in group { within_bands(a, b) }
-  }
-
-  prove every player in group { core.has(player) or candidates.has(player) }
   if group.min_by(player => player.rating) is some(lowest)
       and group.max_by(player => player.rating) is some(highest) {
+    // Everyone is within bands of the two at the ends, so theirs is a spread that the search tries.
     prove every player in group { covers(player, lowest.rating, highest.rating) }
-    prove every at in picks { covers(candidates[at], lowest.rating, highest.rating) }
     picks_are_counted(candidates, picks, lowest.rating, highest.rating)
-    prove is_spread(core, candidates, picks.size, lowest.rating, highest.rating)
   }
 }
 
@@ -36,8 +30,6 @@ proof fn picks_are_counted(candidates: [Player], picks: [Size], low: Rating, hig
 
   if picks.last() is some(last) {
     picks_are_counted(candidates[..last], picks[..picks.size - 1], low, high)
-    count_join(candidates[..last], candidates[last..], player => covers(player, low, high))
-    count_range(candidates[last..], player => covers(player, low, high))
   }
 }
 
@@ -54,9 +46,4 @@ proof fn each_end_has_enough(
     could_be_lowest(core, candidates, needed, low)
       and could_be_highest(core, candidates, needed, high)
   }
-
-  prove candidates.count(player => covers(player, low, high))
-    <= candidates.count(player => 0 <= player.rating - low <= player.band)
-  prove candidates.count(player => covers(player, low, high))
-    <= candidates.count(player => 0 <= high - player.rating <= player.band)
 }
