@@ -43,8 +43,8 @@ pub type Lobby {
   }
   claim every one, a in @matches {
     every other, b in @matches {
-      every _, seat in a.seats {
-        if seat.occupant is :present(client) and b.has_client(client) { one == other }
+      every client: ClientId {
+        if a.has_client(client) and b.has_client(client) { one == other }
       }
     }
   }
@@ -108,7 +108,7 @@ spec fn has_no_expired_seats(lobby: Lobby, now: MonotonicTime) -> Bool {
   }
 }
 
-// Whatever a client does, each other player's seat and place in the queue are as they were.
+// Apart from this client's, each seat and each place in the queue is as it was.
 spec fn leaves_others_alone(client: ClientId, before: Lobby, after: Lobby) -> Bool {
   (every other, waiter in before.queue { other == client or after.queue.get(other) == waiter })
     and every id, game in before.matches {

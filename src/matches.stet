@@ -32,6 +32,11 @@ pub type Match {
     }
   }
   claim every method { follows(old self, self) }
+  claim every method except [seat_all, resume, give_seat] {
+    every client: ClientId {
+      if @has_client(client) { (old self).has_client(client) }
+    }
+  }
 
 // A serial keeps its player and its token, and one that has lost its seat never gets one again.
 pub spec fn follows(before: Match, after: Match) -> Bool {
@@ -166,6 +171,10 @@ pub fn Match.resume(
   now: MonotonicTime,
 ) {
   proved require not @has_client(client)
+  claim every other: ClientId {
+    if @has_client(other) { other == client or (old self).has_client(other) }
+  }
+
   claim every grant in report.grants() { (old report).grants().has(grant) or @honors(grant) }
 
   seat = @seats.get(token.serial) else fail Refusal.bad_token
