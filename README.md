@@ -64,16 +64,30 @@ A roster has `NAME:RATING` for each player, with `:held` after one who is away.
 
 These are proved of the lobby's state, for any order of commands, drops and ticks:
 - A new match has exactly the set number of seats, and never gains more. Every pair in it is within the bands that both players had when they were seated, even after a refill.
-- A drop holds the seat for the whole grace period. Until that ends, nothing but a `resume` with its token changes or removes it.
-- A token is accepted exactly when it matches its seat's, its grace hasn't ended, and the connection hasn't already joined. It restores that seat, touches no other, and never works again. Tokens are matched by the SHA-256 of 128 random bits, which is trusted to be unguessable.
+- Only a player who is waiting gets a new seat, and it's with their own rating and current band. A connection has one place at most, in the queue or in a match.
+- A drop holds the seat for the whole grace period. Until that ends, nothing but a `resume` with its token changes or removes it, and the first tick after that releases it.
+- A token is accepted exactly when it matches its seat's, its grace hasn't ended, and the connection hasn't already joined. It restores that seat, touches no other, and never works again.
+- A player's `leave`, `done` or drop doesn't itself change anyone else's seat, or take them out of the queue.
 - A band never narrows while its player waits, and never exceeds the ceiling.
+- When the search is asked for players to complete a group, it finds some if any of those that it's given would do.
+- In a tick, refills are tried before any new match.
 
-The compiler also keeps a token's secret sealed in one module, lets only the protocol turn it into text, and lets only main and the journal log.
+Those proofs stop at the lobby's edge. That it's given the right options, the right time and each command as it was typed is only tested.
+
+These are proved of tokens:
+- A token's secret is 128 bits from the system's random source, and it's matched by the SHA-256 of all of them. That source and that hash are trusted.
+- A token is only ever addressed to the client who then has the seat that it opens. Its line goes into that client's outbox and no other, and no other kind of line spells a token out.
+- No two connections get the same client id. Each speaks only as its own client, from its own address, and its loop sends only what was in its own outbox. The listener, which carries those bytes, is trusted.
+
+The compiler also keeps a token's secret sealed in one module, lets it become text only on its way into an outbox, and lets only main and the journal log. No event that the journal takes has room for a token.
 
 These are only tested:
-- A token goes to its own connection alone, and never into the log.
-- A match forms whenever the queue holds a group that fits, and the longest waits are favored.
-- Bands widen on time, and seats are released, refilled and cancelled on time.
-- Reading and writing lines, noticing a drop, the quotas and slow clients.
+- Neither the log nor any line but a token's own depends on a secret. One test plays each of its histories twice with different secrets, and compares all that's sent and logged.
+- Each player who is seated is sent a token, and its text reads back as the same token.
+- The search is run whenever a group could form, on everyone who could be in it, and the longest waits are favored.
+- How much and how often a band widens, that ticks come on time, and when a match is refilled or cancelled.
+- Reading and writing lines, noticing a drop, the quotas, that names are unique, and slow clients. Telling addresses apart is tested on real sockets, by test/addresses.stet.
+
+Nothing checks the `bye full` that's sent when the machine has no room for another connection.
 
 Four lookups in the shared state are checked at run time, as is the overflow of three 64-bit counters. If a bug made one fail, the server would stop.
