@@ -20,7 +20,11 @@ pub fn keep_time() {
   while tasks.sleep(tick_interval) is :woke { Hub.tick() }
 }
 
-pub fn State.connect(edit self) -> ClientId { @outboxes.open() }
+pub fn State.connect(edit self) -> ClientId {
+  claim Outboxes.open returned result
+
+  @outboxes.open()
+}
 
 pub fn State.receive(edit self, client: ClientId, source: u64, line: [u8]) {
   if @outboxes.is_ending(client) { return }

@@ -158,6 +158,15 @@ pub fn Lobby.join(
   source: u64,
   now: MonotonicTime,
 ) {
+  // The newcomer waits with the rating that they gave, and no other waiter is changed.
+  claim every waiting, waiter in @queue {
+    (old @queue).get(waiting) == waiter
+      or (succeeds
+        and waiting == client
+        and waiter.player == Player { name, rating, band: @rules.initial_band, source }
+        and waiter.joined_at == now)
+  }
+
   // Anyone else who is seated was waiting, and the newcomer has the band that everyone starts with.
   claim every id, game in @matches {
     every serial, seat in game.seats {

@@ -7,6 +7,7 @@ import tasks
 import server/config
 import server/listener
 import ./hub { Hub }
+import ./lobby
 import ./outboxes
 import ./players { Band }
 import ./protocol
@@ -19,6 +20,10 @@ claim never uses tokens.Token.spell_out except [protocol.format_notice]
 claim never uses protocol.format_notice except [outboxes.Outboxes.open, outboxes.Outboxes.post]
 claim never uses outboxes.Outboxes.take_output except [hub.State.take_output]
 claim never uses Hub.take_output except [talk.handle_connection]
+
+// Starting either afresh would get around the claims on its methods.
+claim never uses lobby.Lobby.new except [hub.new]
+claim never uses outboxes.Outboxes.new except [hub.new]
 
 // A game lobby that matches players by rating.
 data Options is cli.Cli {
