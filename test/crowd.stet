@@ -2,10 +2,15 @@
 // starts the built server with few file descriptors.
 import exec
 import net
+import random
 import settings
 import ./clients { Client }
 
 const max_files = 128
+const regular_count = 20
+
+// A player who has a seat throughout. `client` is none while it's held.
+unique type Regular { client: Client?, token: Text }
 
 fn start_small_lobby(port: net.Port) -> exec.Child {
   clients.start_lobby(port, ["--grace=10m"], max_files: max_files)
@@ -39,8 +44,63 @@ fn check_return_through_crowd(port: net.Port, line_for: fn(Int) -> Text) {
   stop(server)
 }
 
+fn seat_regulars(port: net.Port) -> List<Regular> {
+  seated = List.filled_by(regular_count, number => visit(port, "join r{number} 1500"))
+  var regulars = List<Regular>()
+  for client in take seated {
+    var player = take client
+    token = player.skip_to("token")
+    regulars.push(Regular { client: player, token })
+  }
+
+  regulars
+}
+
+fn Regular.drop_or_return(edit self, port: net.Port) {
+  if @client.take() is not none { return }
+  var client = Client.connect(port)
+  client.send("resume {@token}")
+  _ = client.read("resumed")
+  @token = client.read("token")
+  @client = client
+}
+
+fn random_visit(edit rng: random.Rng, number: Int) -> Text {
+  match rng.below(7) {
+    0 => ""
+    1 => "status"
+    2 => "join not:allowed 9000"
+    3 => "join v{number} 9000\nleave"
+    4 => "join v{number} {10_000 + 100 * number}"
+    else => "join v{number} 9000"
+  }
+}
+
+// Whoever else comes and goes, a player who returns gets in, and one who is connected stays so.
+fn check_random_crowd(port: net.Port, seed: u32) {
+  server = start_small_lobby(port)
+  var rng = random.new(seed), regulars = seat_regulars(port), crowd = List<Client>()
+  for number in 0..600 {
+    match rng.below(10) {
+      0..=2 => regulars[rng.below(regulars.size)].drop_or_return(port)
+      3 if not crowd.is_empty() => _ = crowd.swap_remove(rng.below(crowd.size))
+      else => crowd.push(visit(port, random_visit(edit rng, number)))
+    }
+  }
+
+  for edit regular in regulars {
+    if edit regular.client is some(client) {
+      client.send("status")
+      _ = client.skip_to("seated")
+    }
+  }
+
+  stop(server)
+}
+
 fn main() {
   port = settings.port("PORT") else panic("PORT isn't set")
+  for seed in 0..5 { check_random_crowd(port, u32(seed)) }
   check_return_through_crowd(port, _ => "status")
   check_return_through_crowd(port, number => "join p{number} 9000")
 }
