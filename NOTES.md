@@ -15,6 +15,7 @@
 4. My band never narrows while I wait, and never exceeds the ceiling.
 5. My token is never sent to another connection, or written to the log.
 6. I'm not left waiting when the queue has enough players who fit with me and with each other.
+7. If I come back within grace, other people's open connections don't keep me out.
 
 ## Other rules
 - A match forms as soon as a player joins or a band widens. Widening, releasing, refilling and cancelling happen ten times a second, but a token's grace is judged at the moment that it's presented.
@@ -29,5 +30,6 @@
 - A name is taken, in any letter case, while its player waits or has a seat, even a held one.
 - A token that's unknown, used or expired gets the same error.
 - A connection that hasn't joined is closed after a bad token, a line that isn't a command, or a minute of silence. One that has joined isn't. Blank lines are ignored.
+- When seven eighths of the connections that the machine allows are open, each new one closes the oldest that isn't waiting or seated, with `bye full`. If a great many arrive at once, some are turned away until those have closed. That spends no token, so a client should try again.
 - Any connection is closed if it sends a line of over 256 bytes, stalls for a minute in the middle of one, or falls far behind in reading. That counts as a drop.
 - A restart forgets every match and token.

@@ -36,6 +36,8 @@ Tokens travel in plain text, so put a TLS proxy in front of a lobby on the Inter
 | `--max-players` | 5000 | Players who are waiting or seated, counting held seats, up to 10000 |
 | `--max-per-address` | 500 | How many of those may join from one address |
 
+Players may have three quarters of the connections that the machine allows, so that there's room for those who come back. If `--max-players` is more than that, the lobby lowers it and logs a warning. For the default, `ulimit -Hn` has to be at least 10000, and for the maximum, 20000.
+
 ## Protocol
 
 | A client sends | To |
@@ -69,6 +71,7 @@ These are proved of the lobby's state, for any order of commands, drops and tick
 - A token is accepted exactly when it matches its seat's, its grace hasn't ended, and the connection hasn't already joined. It restores that seat, touches no other, and never works again.
 - A player's `leave`, `done` or drop doesn't itself change anyone else's seat, or take them out of the queue.
 - A band never narrows while its player waits, and never exceeds the ceiling.
+- When the lobby closes a connection to make room for a new one, it's never that of a player who is waiting or seated.
 - When the search is asked for players to complete a group, it finds some if any of those that it's given would do.
 - In a tick, refills are tried before any new match.
 
@@ -86,7 +89,8 @@ These are only tested:
 - Each player who is seated is sent a token, and its text reads back as the same token.
 - The search is run whenever a group could form, on everyone who could be in it, and the longest waits are favored.
 - How much and how often a band widens, that ticks come on time, and when a match is refilled or cancelled.
-- Reading and writing lines, noticing a drop, the quotas, that names are unique, and slow clients. Telling addresses apart is tested on real sockets, by test/addresses.stet.
+- Reading and writing lines, noticing a drop, the quotas, that names are unique, and slow clients.
+- That addresses are told apart, and that a player who comes back gets through a crowd. Those are tested on real sockets.
 
 Nothing checks the `bye full` that's sent when the machine has no room for another connection.
 

@@ -12,9 +12,11 @@ const tick_interval = 100ms
 
 pub shared port Hub = State { connect, receive, has_output, take_output, disconnect, tick }
 
-pub type State { lobby: Lobby, outboxes: Outboxes }
+pub type State { lobby: Lobby, outboxes: Outboxes, crowded_at: Int }
 
-pub fn new(rules: Rules) -> State { State { lobby: Lobby.new(rules), outboxes: Outboxes.new() } }
+pub fn new(rules: Rules, crowded_at: Int) -> State {
+  State { lobby: Lobby.new(rules), outboxes: Outboxes.new(), crowded_at }
+}
 
 pub fn keep_time() {
   while tasks.sleep(tick_interval) is :woke { Hub.tick() }
@@ -23,6 +25,7 @@ pub fn keep_time() {
 pub fn State.connect(edit self) -> ClientId {
   claim Outboxes.open returned result
 
+  if @outboxes.size() >= @crowded_at { @make_room() }
   @outboxes.open()
 }
 
@@ -60,6 +63,17 @@ pub fn State.tick(edit self) {
   var report = Report.new()
   @lobby.advance(edit report, Clock.monotonic())
   @deliver(report)
+}
+
+// The newcomer may be a player with a token, and mustn't be kept out by those who never joined.
+fn State.make_room(edit self) {
+  // Nobody who is waiting or seated is closed for it.
+  claim every client: ClientId {
+    if @lobby.has_joined(client) { @outboxes.of(client) == (old @outboxes).of(client) }
+  }
+
+  client = @outboxes.oldest_except(@lobby.joined_clients()) else return
+  @outboxes.post(@lobby, client, :crowded_out)
 }
 
 fn State.run(edit self, edit report: Report, client: ClientId, source: u64, command: Command) {

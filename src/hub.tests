@@ -3,6 +3,8 @@ import system { FakeLog }
 
 with Log = FakeLog {}
 
+const uncrowded = 100
+
 const usual = Rules {
   match_size: 2,
   initial_band: 50,
@@ -23,7 +25,7 @@ fn State.arrive(edit self, line: Str, source: u64 = 0) -> (ClientId, Text) {
 }
 
 test "a client that stops reading is cut off, and the others carry on" {
-  var state = new(usual)
+  var state = new(usual, uncrowded)
   (slow, _) = state.arrive("join ann 1500")
   var flapping = state.arrive("join bob 1500")
   for _ in 0..3000 {
@@ -38,7 +40,7 @@ test "a client that stops reading is cut off, and the others carry on" {
 }
 
 test "what a connection hadn't read is forgotten when it ends" {
-  var state = new(usual)
+  var state = new(usual, uncrowded)
   client = state.connect()
   expect state.has_output(client)
   state.disconnect(client)
@@ -46,7 +48,7 @@ test "what a connection hadn't read is forgotten when it ends" {
 }
 
 test "a connection that has lost its seat can do nothing more" {
-  var state = new(usual)
+  var state = new(usual, uncrowded)
   _ = state.arrive("join ann 1500")
   (replaced, token_line) = state.arrive("join bob 1500")
   _ = state.arrive("resume {token_line.trim_prefix("token ")}")
@@ -54,15 +56,36 @@ test "a connection that has lost its seat can do nothing more" {
   expect state.take_output(replaced) == (Outbox { text: "bye replaced\n", is_last: true }, false)
 }
 
+test "in a crowd, each new connection closes the oldest one that hasn't joined" {
+  var state = new(Rules { ..usual, max_per_address: 10 }, crowded_at: 6)
+  lines = ["join ann 1500", "join bob 1500", "status", "join cat 900", "status", "status"]
+  clients = lines.map(line => state.arrive(line).0)
+  expect not clients.any(client => state.outboxes.is_ending(client))
+
+  for _ in 0..2 { _ = state.connect() }
+  expect clients.filter(client => state.outboxes.is_ending(client)) == [clients[2], clients[4]]
+  expect state.take_output(clients[2]).0.text == "bye full\n"
+}
+
+test "a token isn't spent by a connection that has been crowded out" {
+  var state = new(usual, crowded_at: 3)
+  _ = state.arrive("join ann 1500")
+  line = "resume {state.arrive("join bob 1500").1.trim_prefix("token ")}"
+  (slow, _) = state.arrive("")
+  _ = state.connect()
+  state.receive(slow, 0, line)
+  expect state.arrive(line).1.starts_with("token ")
+}
+
 test "an address that has used its quota doesn't keep others out" {
-  var state = new(usual)
+  var state = new(usual, uncrowded)
   for name in ["ann", "bob"] { _ = state.arrive("join {name} 1500", source: 1) }
   expect state.arrive("join cat 1500", source: 1).1.starts_with("error address_full ")
   expect state.arrive("join cat 1500", source: 2).1 == "queued cat 1500 band 50"
 }
 
 test "a seat counts against the address that it joined from, wherever it's resumed" {
-  var state = new(usual)
+  var state = new(usual, uncrowded)
   _ = state.arrive("join ann 1500", source: 1)
   (_, token_line) = state.arrive("join bob 1500", source: 1)
   expect state.arrive("resume {token_line.trim_prefix("token ")}", source: 2).1
@@ -71,7 +94,7 @@ test "a seat counts against the address that it joined from, wherever it's resum
 }
 
 test "a line that is no command gets one line back, which doesn't repeat it" (line: List<u8>) {
-  var state = new(usual)
+  var state = new(usual, uncrowded)
   client = state.connect()
   _ = state.take_output(client)
   state.receive(client, 0, concat(["marker", line]))
@@ -82,7 +105,7 @@ test "a line that is no command gets one line back, which doesn't repeat it" (li
 // Five connections type random lines, many of which hold a token that someone was sent. Returns
 // all that they were sent and all that was logged, less the secret of each `token` line.
 fn play_without_secrets(seed: u32) -> List<Text> {
-  var state = new(Rules { ..usual, grace: 3s, refill_wait: 2s, max_per_address: 10 })
+  var state = new(Rules { ..usual, grace: 3s, refill_wait: 2s, max_per_address: 10 }, uncrowded)
   var rng = random.new(seed), clients = List.filled_by(5, _ => state.connect())
   var sent_tokens = List<Text>(), transcript = List<Text>()
   for _ in 0..200 {

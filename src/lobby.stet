@@ -149,6 +149,26 @@ pub fn Lobby.has_joined(self, client: ClientId) -> Bool {
   @queue.has(client) or @seat_of(client) is not none
 }
 
+pub fn Lobby.joined_clients(self) -> Set<ClientId> {
+  claim every client: ClientId {
+    result.has(client)
+      == (@queue.has(client) or any _, game in @matches { game.has_client(client) })
+  }
+
+  var clients = Set.of(@queue.keys())
+  for _, game in @matches {
+    invariant every client: ClientId {
+      clients.has(client)
+        == (@queue.has(client)
+          or any id, done in @matches { not _rest.has(id) and done.has_client(client) })
+    }
+
+    clients.extend(game.clients())
+  }
+
+  clients
+}
+
 pub fn Lobby.join(
   edit self,
   edit report: Report,

@@ -2,10 +2,12 @@
 must only panic explicitly
 
 import cli
+import logging
 import net
 import tasks
 import server/config
 import server/listener
+import ./capacity
 import ./hub { Hub }
 import ./lobby
 import ./outboxes
@@ -60,7 +62,14 @@ fn main() {
   options = cli.read<Options>("lobby")
   address = options.listen
   config.enable_log_timestamps()
-  with Hub = hub.new(options.rules()) {
+  room = capacity.share_out(talk.options.effective_max_connections(), options.max_players)
+  if room.max_players < options.max_players {
+    logging.warn("--max-players was lowered to fit the limits on file descriptors and memory", [
+      ("max_players", "{room.max_players}"),
+    ])
+  }
+
+  with Hub = hub.new(Rules { ..options.rules(), max_players: room.max_players }, room.crowded_at) {
     has_listened = listener.serve(
       address.host,
       address.port,

@@ -75,6 +75,12 @@ pub fn Match.new(id: MatchId) -> Match { Match { id } }
 
 pub fn Match.players(self) -> List<Player> { @seats.map((_, seat) => seat.player) }
 
+pub fn Match.clients(self) -> List<ClientId> {
+  claim every client: ClientId { result.has(client) == @has_client(client) }
+
+  @seats.filter_map((_, seat) => if seat.occupant is :present(client) { client } else { none })
+}
+
 pub fn Match.seat_of(self, client: ClientId) -> Serial? {
   claim if result is some(serial) {
     @seats.get(serial) is some(seat) and seat.occupant == :present(client)

@@ -31,6 +31,7 @@ pub type Notice =
   | resumed(Roster)
   | returned(Name)
   | replaced
+  | crowded_out
   | released(Name)
   | refilled(Roster)
   | cancelled(MatchId)

@@ -46,6 +46,21 @@ pub fn Outboxes.open(edit self) -> ClientId {
 
 pub fn Outboxes.close(edit self, client: ClientId) { @by_client.swap_remove(client) }
 
+pub fn Outboxes.size(self) -> Size { @by_client.size }
+
+// Passes over the connections that are already ending, too.
+pub fn Outboxes.oldest_except(self, spared: Set<ClientId>) -> ClientId? {
+  claim if result is some(client) { not spared.has(client) }
+
+  var oldest: ClientId? = none
+  for client, outbox in @by_client {
+    if oldest is some(older) and Int(older) < Int(client) { continue }
+    if not outbox.is_last and not spared.has(client) { oldest = client }
+  }
+
+  oldest
+}
+
 pub fn Outboxes.is_ending(self, client: ClientId) -> Bool {
   @by_client.get(client) is some(outbox) and outbox.is_last
 }
@@ -87,6 +102,6 @@ fn line_for(notice: Notice) -> Text { "{protocol.format_notice(notice)}\n" }
 // A stranger who sends nonsense may be speaking some other protocol, or guessing at tokens. But a
 // typo shouldn't cost a player their place.
 fn ends_connection(notice: Notice, lobby: Lobby, client: ClientId) -> Bool {
-  notice is :replaced
+  notice is :replaced | :crowded_out
     or (notice is :refused(:bad_command | :bad_token) and not lobby.has_joined(client))
 }

@@ -40,6 +40,7 @@ pub fn format_notice(notice: Notice) -> Text {
     :resumed(roster) => "resumed {format_roster(roster)}"
     :returned(name) => "returned {name}"
     :replaced => "bye replaced"
+    :crowded_out => "bye full"
     :released(name) => "released {name}"
     :refilled(roster) => "refilled {format_roster(roster)}"
     :cancelled(id) => "cancelled {id}"

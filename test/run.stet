@@ -1,10 +1,13 @@
 // Fills the built server to its largest size, on real sockets, and has players reconnect.
 import exec
+import io
 import net
 import settings
+import server/listener
 import ./clients { Client }
 
 const max_players = 10_000
+const connections_needed = 13_336  // Players may have three quarters of them.
 const returning_count = 400
 
 // Matches two players and drops them both, so that their seats are held. Returns their tokens.
@@ -28,6 +31,11 @@ fn expect_refusal(port: net.Port, line: Str, code: Str) {
 
 fn main() {
   port = settings.port("PORT") else panic("PORT isn't set")
+  if listener.Options { files_per_connection: 0 }.effective_max_connections() < connections_needed {
+    skip_file = settings.path("SKIP_FILE") else panic("SKIP_FILE isn't set")
+    return io.save(skip_file, "this machine doesn't allow {connections_needed} connections")
+  }
+
   server = clients.start_lobby(port, [
     "--grace=10m",
     "--max-players={max_players}",
