@@ -92,6 +92,4 @@ These are only tested:
 - Reading and writing lines, noticing a drop, the quotas, that names are unique, and slow clients.
 - That addresses are told apart, and that a player who comes back gets through a crowd. Those are tested on real sockets.
 
-Nothing checks the `bye full` that's sent when the machine has no room for another connection.
-
 Four lookups in the shared state are checked at run time, as is the overflow of three 64-bit counters. If a bug made one fail, the server would stop.
