@@ -584,3 +584,12 @@ test "a match that everyone abandons is cancelled at once" with scenarios {
     expect since.was_logged("match cancelled match=1")
   })
 }
+
+test "a player who repeats a bad token doesn't flood the log" with scenarios {
+  with_lobby([], () => {
+    _ = send("a", "join ann 1500\n")
+    since = checkpoint()
+    _ = send("a", "resume x\n".repeat(1000))
+    expect 0 < since.log_lines().size <= 10
+  })
+}
