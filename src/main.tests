@@ -593,3 +593,15 @@ test "a player who repeats a bad token doesn't flood the log" with scenarios {
     expect 0 < since.log_lines().size <= 10
   })
 }
+
+test "whichever commands a connection repeats, it logs at most 50 lines a second" with scenarios {
+  commands = ["join NAME 1500", "leave", "done", "status", "resume 1-1-{"0".repeat(32)}", "what"]
+  pair = "{commands[each(0..commands.size)]}\n{commands[each(0..commands.size)]}\n"
+  with_lobby([], () => {
+    floods = List.filled_by(3, i => "join NAME 1500\n{pair.repeat(200)}".replace("NAME", "p{i}"))
+    since = checkpoint()
+    _ = simulate(only: [], () => tasks.map_index(floods.size, i => send("c{i}", floods[i])))
+    seconds = (checkpoint().at - since.at).ceil_div(1000)
+    expect since.log_lines().size <= floods.size * 50 * seconds
+  })
+}
