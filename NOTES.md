@@ -32,4 +32,5 @@
 - A connection that hasn't joined is closed after a bad token, a line that isn't a command, or a minute of silence. One that has joined isn't. Blank lines are ignored.
 - When seven eighths of the connections that the machine allows are open, each new one closes the oldest that isn't waiting or seated, with `bye full`. If a great many arrive at once, some are turned away until those have closed. That spends no token, so a client should try again.
 - Any connection is closed if it sends a line of over 256 bytes, stalls for a minute in the middle of one, or falls far behind in reading. That counts as a drop.
+- After a command that's logged, such as a bad token or one that forms or leaves a match, the lobby answers and then waits 50 ms before it reads or sends anything more on that connection.
 - A restart forgets every match and token.

@@ -89,7 +89,7 @@ These are only tested:
 - Each player who is seated is sent a token, and its text reads back as the same token.
 - The search is run whenever a group could form, on everyone who could be in it, and the longest waits are favored.
 - How much and how often a band widens, that ticks come on time, and when a match is refilled or cancelled.
-- Reading and writing lines, noticing a drop, the quotas, that names are unique, and slow clients.
+- Reading and writing lines, noticing a drop, the quotas, that names are unique, slow clients, and how fast a connection can add to the log.
 - That addresses are told apart, and that a player who comes back gets through a crowd. Those are tested on real sockets.
 
 Four lookups in the shared state are checked at run time, as is the overflow of three 64-bit counters. If a bug made one fail, the server would stop.

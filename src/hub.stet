@@ -29,8 +29,9 @@ pub fn State.connect(edit self) -> ClientId {
   @outboxes.open()
 }
 
-pub fn State.receive(edit self, client: ClientId, source: u64, line: [u8]) {
-  if @outboxes.is_ending(client) { return }
+// Returns whether the line added anything to the log.
+pub fn State.receive(edit self, client: ClientId, source: u64, line: [u8]) -> ignorable Bool {
+  if @outboxes.is_ending(client) { return false }
 
   var report = Report.new()
   {
@@ -41,6 +42,7 @@ pub fn State.receive(edit self, client: ClientId, source: u64, line: [u8]) {
   }
 
   @deliver(report)
+  not report.events.is_empty()
 }
 
 pub fn State.has_output(self, client: ClientId) -> Bool { @outboxes.has_output(client) }

@@ -605,3 +605,23 @@ test "whichever commands a connection repeats, it logs at most 50 lines a second
     expect since.log_lines().size <= floods.size * 50 * seconds
   })
 }
+
+test "only the commands that are logged are slowed, and each is still answered" with scenarios {
+  with_lobby([], () => {
+    _ = send("a", "join ann 1500\n")
+    expect send("a", "status\n".repeat(500)).lines().size == 500
+
+    reply = write_bytes("a", "resume x\n".repeat(20), 1100ms).bytes().utf8_lossy()
+    expect reply.lines().size == 20
+  })
+}
+
+test "a drop is noticed while the connection still has commands waiting" with scenarios {
+  with_lobby([], () => {
+    _ = match_ann_and_bob()
+    _ = send("a", "resume x\n".repeat(1000))
+    close("a")
+    wait(200ms)
+    expect receive("b") == "dropped ann held 30s\n"
+  })
+}

@@ -1,5 +1,6 @@
 // Handles one connection: it passes each line to the hub, and sends what the hub has for it.
 import net
+import tasks
 import server/listener
 import ./hub { Hub }
 import ./outboxes
@@ -7,6 +8,9 @@ import ./players { ClientId }
 
 const max_line_size = 256
 const idle_timeout = 60s
+
+// Without this, one client could fill the disk, or push other players' events out of the log.
+const pause_after_logging = 50ms
 
 pub const options: listener.Options = listener.Options {
   idle_timeout,
@@ -32,7 +36,7 @@ pub fn handle_connection(edit connection: listener.Connection) {
   }
 
   session = Session { client: Hub.connect() }
-  var last_heard = Clock.monotonic()
+  var last_heard = Clock.monotonic(), was_logged = false
   loop {
     (outbox, has_joined) = Hub.take_output(session.client)
     connection.send(outbox.text)
@@ -43,6 +47,11 @@ pub fn handle_connection(edit connection: listener.Connection) {
     silence = Clock.monotonic() - last_heard
     connection.idle_timeout = if has_joined { forever } else { silence + idle_timeout }
     connection.mark_idle()
+    if replace(edit was_logged, false) {
+      connection.flush()
+      if tasks.sleep(pause_after_logging) is not :woke { return }
+    }
+
     line = connection.read_line_or(
       max_line_size,
       outboxes.output_signal(session.client),
@@ -50,7 +59,7 @@ pub fn handle_connection(edit connection: listener.Connection) {
     ) else continue
 
     last_heard = Clock.monotonic()
-    Hub.receive(session.client, connection.source(), line)
+    was_logged = Hub.receive(session.client, connection.source(), line)
   }
 }
 
