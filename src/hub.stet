@@ -25,6 +25,14 @@ pub fn keep_time() {
 pub fn State.connect(edit self) -> ClientId {
   claim Outboxes.open returned result
 
+  // Nobody who is waiting or seated loses their place or their connection to a newcomer.
+  claim identical(@lobby, old @lobby)
+  claim every client: ClientId {
+    if client != result and @lobby.has_joined(client) {
+      @outboxes.of(client) == (old @outboxes).of(client)
+    }
+  }
+
   if @outboxes.size() >= @crowded_at { @make_room() }
   @outboxes.open()
 }
@@ -69,11 +77,6 @@ pub fn State.tick(edit self) {
 
 // The newcomer may be a player with a token, and mustn't be kept out by those who never joined.
 fn State.make_room(edit self) {
-  // Nobody who is waiting or seated is closed for it.
-  claim every client: ClientId {
-    if @lobby.has_joined(client) { @outboxes.of(client) == (old @outboxes).of(client) }
-  }
-
   client = @outboxes.oldest_except(@lobby.joined_clients()) else return
   @outboxes.post(@lobby, client, :crowded_out)
 }
