@@ -87,6 +87,7 @@ The compiler also keeps a token's secret sealed in one module, lets it become te
 These are only tested:
 - Neither the log nor any line but a token's own depends on a secret. One test plays each of its histories twice with different secrets, and compares all that's sent and logged.
 - Each player who is seated is sent a token, and its text reads back as the same token.
+- A valid `join` is accepted, and a player who stays connected keeps their place until they leave or their match is cancelled.
 - The search is run whenever a group could form, on everyone who could be in it, and the longest waits are favored.
 - How much and how often a band widens, that ticks come on time, and when a match is refilled or cancelled.
 - Reading and writing lines, noticing a drop, the quotas, that names are unique, slow clients, and how fast a connection can add to the log.
