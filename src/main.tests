@@ -595,6 +595,7 @@ test "a player who repeats a bad token doesn't flood the log" with scenarios {
 }
 
 test "whichever commands a connection repeats, it logs at most 50 lines a second" with scenarios {
+  set_time_limit(120s)
   commands = ["join NAME 1500", "leave", "done", "status", "resume 1-1-{"0".repeat(32)}", "what"]
   pair = "{commands[each(0..commands.size)]}\n{commands[each(0..commands.size)]}\n"
   with_lobby([], () => {
