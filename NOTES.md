@@ -1,17 +1,7 @@
 # Notes
 
 ## Open questions about the spec
-- **How does a match end normally?** The spec doesn't say, and the lobby doesn't run the game. Here a player sends `done`, after which the match is neither refilled nor cancelled. The others keep their seats until they go too. So one player who sends `done` early denies the rest a refill, and players who never leave count toward `--max-players` for good. The alternatives are to need `done` from everyone, and to limit a match's length.
-- **What if a match has to be cancelled while another of its seats is still held?** Here the held seat wins, and the cancellation waits until that player is back or their grace has ended. A player who returns after `--refill-wait` has run out may then get `resumed`, and `cancelled` a moment later. The alternative is to start that wait again when they return.
-- **Does a token work before the lobby has noticed the drop?** Here it does, and the old connection is closed. A dead connection can look alive for minutes, which is longer than the grace period.
-- **Should a dead connection be noticed sooner?** Here it counts as a drop only when TCP gives up on it. Until then its player keeps their name and can be matched, and the others aren't told. The alternative is a heartbeat, which someone typing into a plain line client would have to answer.
-- **What if a player drops again before reading the new token from a `resume`?** Here they can't come back, since a token works once and the old one is spent. The alternative is to honor the old one until the client confirms the new one, which bends that rule.
-- **Whose bands count in a refill?** Here it's the newcomers' current bands, and the bands that the others had when they were seated.
-- **Should a newcomer refill a match before forming a new one?** Here a newcomer who can form a match is put in it at once, even if a short-handed match would have taken them, or one of their partners, a moment later. The alternative is to try refills on each `join` too.
-- **Should the longest wait always win?** Here, if several bands widen in the same tenth of a second, those players choose first. They may match each other, and leave out someone who has waited longer and now fits one of them. The alternative is to search from the front of the queue, which makes each tick slower.
-- **May a player refill the match that they just left?** Here they may, if they join again and still fit. The alternative is for a match to remember who left it.
-- **Should an address be limited in how often it connects?** Here it isn't, since all players may share a proxy's address. One that keeps reconnecting can still add a line to the log each time, and in a crowded lobby can have others closed before they've typed a command.
-- **Who vouches for a name or a rating?** Nobody, since the spec has no accounts. Both are taken on trust.
+- **Should a player who keeps failing offers be held back?** Here they may join again at once, so one who never answers can keep the same partner waiting for one `--ready-check` after another. The log names them each time. The alternative is a wait before they're offered again.
 
 ## Rules that must always hold
 1. I'm never matched with someone who is outside my band, or whose band I'm outside.
@@ -19,22 +9,38 @@
 3. A token works once, and only for its own seat.
 4. My band never narrows while I wait, and never exceeds the ceiling.
 5. My token is never sent to another connection, or written to the log.
-6. I'm not left waiting when the queue has enough players who fit with me and with each other.
+6. I'm not left waiting when the queue has enough players who fit with me and with each other. This speaks of the players who aren't in an offer. After an offer fails, the lobby has until the next tick.
 7. If I come back within grace, other people's open connections don't keep me out.
+8. With the ready check on, I get a seat from the queue only if everyone in my offer, me included, answered that offer in time.
+9. An offer that fails through someone else costs me neither my place in the queue nor my band.
+10. I'm in one offer at most, and it ends by the first tick after its deadline.
 
 ## Other rules
-- A match forms as soon as a player joins or a band widens. Widening, releasing, refilling and cancelling happen ten times a second, but a token's grace is judged at the moment that it's presented.
-- Where there's a choice of partners, those who have waited longest win, and not the closest in rating. The choice is that of the player who has just joined, or whose band has just widened. If several widen at once, the one who has waited longest chooses first.
-- Short-handed matches are refilled from the queue, oldest match first, before any new match forms from bands that have widened.
+- A match forms, or is offered, as soon as a player joins or a band widens. Widening, releasing, refilling, cancelling and timing out offers happen in a tick, ten times a second. But a token or a `ready` is judged at the moment that it arrives.
+- Where there's a choice of partners, those who have waited longest win, and not the closest in rating. The choice is that of the player who has just joined, whose band has just widened, or whose offer was just withdrawn. If there are several in one tick, the one who has waited longest chooses first. They may match each other, and leave out someone who has waited longer and now fits one of them.
+- Short-handed matches are refilled from the queue, oldest match first, before any new match forms in that tick.
+- A newcomer who can form a match does so at once, even if a short-handed match would have taken them, or one of their partners, a moment later.
+- In a refill, the bands that count are the newcomers' current ones, and those that the others had when they were seated.
+- A player may refill the match that they just left, if they join again and still fit.
 - A player who is further than the ceiling from everyone else waits until someone nearer joins.
 - A drop from the queue loses the place and the band. Only a seat is held.
-- A drop is a closed or reset connection, or one whose sending side is closed.
+- A drop is a closed or reset connection, or one whose sending side is closed. There's no heartbeat, so a dead connection is a drop only when TCP gives up on it. Until then its player keeps their name, the others aren't told, and only a ready check keeps them from being seated.
 - A refill fills all of a match's empty seats or none, and waits while all of its players are away. `--refill-wait` counts from when the first of those seats was released.
+- A cancellation waits while any seat of the match is held, until that player is back or their grace has ended. `--refill-wait` doesn't start again, so a player who returns late may get `resumed`, and `cancelled` a moment later.
+- One player's `done` ends a match, after which it's neither refilled nor cancelled. The others keep their seats, and count toward `--max-players`, until they go too. A match's length has no limit.
+- An offer that fails after its deadline has timed out, even if someone leaves or drops before the tick. Those who hadn't answered get `missed`.
+- The tick that times an offer out also looks again for the rest, and cancels a match that has run out of time.
+- A `ready` counts for the offer that its sender is in when it arrives.
+- A match whose `--refill-wait` has run out is still offered a refill, until an offer fails after that time with no seat held. It then gets no other, even if a drop before the next tick puts its cancellation off.
 - The players of a cancelled match stay connected, and have to join again.
+- Names and ratings are taken on trust, since there are no accounts.
 - A name is taken, in any letter case, while its player waits or has a seat, even a held one.
+- A token works even before the lobby has noticed the drop, and the old connection is then closed.
+- A player who drops again before reading the new token from a `resume` can't come back, since the old one is spent.
 - A token that's unknown, used or expired gets the same error.
 - A connection that hasn't joined is closed after a bad token, a line that isn't a command, or a minute of silence. One that has joined isn't. Blank lines are ignored.
 - When seven eighths of the connections that the machine allows are open, each new one closes the oldest that isn't waiting or seated, with `bye full`. If a great many arrive at once, some are turned away until those have closed. That spends no token, so a client should try again.
+- An address may connect as often as it likes, since all players may share a proxy's. One that keeps reconnecting can add a line to the log each time, and in a crowded lobby can have others closed before they've typed a command.
 - Any connection is closed if it sends a line of over 256 bytes, stalls for a minute in the middle of one, or falls far behind in reading. That counts as a drop.
-- After a command that's logged, such as a bad token or one that forms or leaves a match, the lobby answers and then waits 50 ms before it reads or sends anything more on that connection.
+- After a command that's logged, such as a bad token or one that forms or leaves a match or leaves an offer, the lobby answers and then waits 50 ms before it reads or sends anything more on that connection.
 - A restart forgets every match and token.
