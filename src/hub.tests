@@ -13,6 +13,7 @@ const usual = Rules {
   max_band: 400,
   grace: 30s,
   refill_wait: 15s,
+  ready_check: 0s,
   max_players: 10,
   max_per_address: 2,
 }
@@ -65,6 +66,13 @@ test "in a crowd, each new connection closes the oldest one that hasn't joined" 
   for _ in 0..2 { _ = state.connect() }
   expect clients.filter(client => state.outboxes.is_ending(client)) == [clients[2], clients[4]]
   expect state.take_output(clients[2]).0.text == "bye full\n"
+}
+
+test "an offered player isn't closed to make room" {
+  var state = new(Rules { ..usual, ready_check: 10s }, crowded_at: 3)
+  clients = ["join ann 1500", "join bob 1500", "status"].map(line => state.arrive(line).0)
+  for _ in 0..3 { _ = state.connect() }
+  expect clients.filter(client => state.outboxes.is_ending(client)) == [clients[2]]
 }
 
 test "a token isn't spent by a connection that has been crowded out" {

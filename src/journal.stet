@@ -3,6 +3,8 @@ import logging
 import ./players { Name, Player }
 import ./tokens { MatchId }
 
+pub type OfferFailure = left | dropped
+
 pub type Event =
   | formed(MatchId, List<Player>)
   | refilled(MatchId, List<Player>)
@@ -11,6 +13,7 @@ pub type Event =
   | reconnected(MatchId, Name)
   | released(MatchId, Name)
   | finished(MatchId, Name)
+  | offer_failed(why: OfferFailure, who: List<Name>)
   | token_refused
 
 pub fn record(event: Event) {
@@ -22,6 +25,7 @@ pub fn record(event: Event) {
     :reconnected(id, name) => log_player("player reconnected", id, name)
     :released(id, name) => log_player("seat released", id, name)
     :finished(id, name) => log_player("player finished", id, name)
+    :offer_failed(why, who) => log_failed_offer(why, who)
     :token_refused => logging.warn("token refused")
   }
 }
@@ -33,4 +37,9 @@ fn log_roster(message: LogLine, id: MatchId, members: [Player]) {
 
 fn log_player(message: LogLine, id: MatchId, name: Name) {
   logging.info(message, [("match", "{id}"), ("player", "{name}")])
+}
+
+fn log_failed_offer(why: OfferFailure, who: [Name]) {
+  names = who.map(name => "{name}").sorted().join(" ")
+  logging.info("offer failed", [("reason", "{why.name}"), ("by", "{names}")])
 }

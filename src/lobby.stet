@@ -1,7 +1,9 @@
 // The lobby's state, and the rules for changing it. Nothing here waits or touches a socket.
 import ./grouping { within_bands }
+import ./journal { OfferFailure }
 import ./matches { Match, Seat }
 import ./notices { Grant, Refusal, Report }
+import ./offers { Offers, Purpose }
 import ./players { ClientId, Name, Player, Rating }
 import ./rules { Rules }
 import ./tokens { MatchId, Serial, Token }
@@ -11,6 +13,7 @@ data Waiter { player: Player, joined_at: MonotonicTime }
 pub type Lobby {
   rules: Rules,
   queue: Map<ClientId, Waiter> = Map(),  // The longest wait comes first.
+  offers: Offers = Offers.new(),         // An offered player stays in the queue.
   matches: Map<MatchId, Match> = Map(),
   matches_formed: Int = 0,
 }
@@ -210,6 +213,18 @@ pub fn Lobby.join(
   @try_to_match(edit report, client)
 }
 
+// Answers the client's offer. The last answer seats everyone in it.
+pub fn Lobby.ready(edit self, edit report: Report, client: ClientId) {
+  claim if (old report).grants() == [] { @may_send(report) }
+
+  purpose = @offers.answer(edit report, client)
+  if not @offers.by_purpose[purpose].is_accepted() { return }
+  offer = @offers.close(purpose) else return
+
+  // Their bands may have widened since they were picked.
+  @seat_group(edit report, offer.group.map(member => (member.0, @queue[member.0].player)))
+}
+
 pub fn Lobby.resume(
   edit self,
   edit report: Report,
@@ -259,6 +274,10 @@ pub fn Lobby.resume(
 pub fn Lobby.tell_status(self, edit report: Report, client: ClientId) {
   claim report.grants() == (old report).grants()
 
+  if @offers.of(client) is some(offer) {
+    return report.tell(client, :offered(offer.answered.size, offer.group.size))
+  }
+
   if @queue.get(client) is some(waiter) { return report.tell(client, :queued(waiter.player)) }
   (id, _) = @seat_of(client) else return report.tell(client, :idle)
   report.tell(client, :seated(@matches[id].roster()))
@@ -270,7 +289,7 @@ pub fn Lobby.leave(edit self, edit report: Report, client: ClientId, now: Monoto
 
   if not @has_joined(client) { fail Refusal.not_joined }
   report.tell(client, :left)
-  (id, serial) = @seat_of(client) else return @dequeue([client])
+  (id, serial) = @seat_of(client) else return @quit_queue(edit report, client, :left)
   @matches[id].release(edit report, serial, now)
 }
 
@@ -297,7 +316,7 @@ pub fn Lobby.disconnect(edit self, edit report: Report, client: ClientId, now: M
     @seat_at(id, serial) == Seat { ..seat, occupant: :held(now + @rules.grace) }
   }
 
-  (id, serial) = @seat_of(client) else return @dequeue([client])
+  (id, serial) = @seat_of(client) else return @quit_queue(edit report, client, :dropped)
   @matches[id].hold(edit report, serial, now, @rules.grace)
 }
 
@@ -341,8 +360,10 @@ pub fn Lobby.advance(edit self, edit report: Report, now: MonotonicTime) {
   prove seats_only_waiters(with_bands, self), has_no_expired_seats(self, now)
   prove every client, waiter in @queue { with_bands.queue.get(client) == waiter }
 
-  // No match could form before, so any that can now includes a player whose band has widened.
-  @form_matches(edit report, widened)
+  // No match could form before, so any that can now includes a player whose band has widened, or
+  // whose offer was withdrawn.
+  choosers = @offers.take_withdrawn().union(Set.of(widened))
+  @form_matches(edit report, @queue.keys().filter(client => choosers.has(client)))
   prove seats_only_waiters(with_bands, self)
 }
 
@@ -430,14 +451,32 @@ fn Lobby.widen_bands(edit self, edit report: Report, now: MonotonicTime) -> List
   widened
 }
 
-// Forms a match around this client, if it's still waiting and enough others fit.
+// Forms a match around this client, or offers one, if it's still free and enough others fit.
 fn Lobby.try_to_match(edit self, edit report: Report, client: ClientId) {
   claim if (old self).may_send(old report) { @may_send(report) }
   claim every id, game in old @matches { identical(@matches.get(id), game) }
 
   waiter = @queue.get(client) else return
+  if @offers.by_client.has(client) { return }
   var group = @pick_waiters([waiter.player], @rules.match_size - 1, except: client) else return
   group.push((client, waiter.player))
+  @offer_or_seat(edit report, :new_match(client), group)
+}
+
+fn Lobby.offer_or_seat(
+  edit self,
+  edit report: Report,
+  purpose: Purpose,
+  group: [(ClientId, Player)],
+) {
+  if @rules.ready_check == 0s {
+    @seat_group(edit report, group)
+  } else {
+    @offers.open(edit report, purpose, group, @rules.ready_check)
+  }
+}
+
+fn Lobby.seat_group(edit self, edit report: Report, group: [(ClientId, Player)]) {
   @dequeue(group.map(member => member.0))
 
   @matches_formed += 1
@@ -462,7 +501,8 @@ fn Lobby.try_to_refill(edit self, edit report: Report, id: MatchId) {
   report.log(:refilled(id, @matches[id].players()))
 }
 
-// Picks waiting players who fit with `core` and with each other, and favors the longest waits.
+// Picks waiting players who have no offer, and who fit with `core` and with each other. It favors
+// the longest waits.
 fn Lobby.pick_waiters(
   self,
   core: [Player],
@@ -493,7 +533,9 @@ fn Lobby.pick_waiters(
       every j in 0..i { clients[j] != clients[i] }
     }
 
-    if except != client and grouping.fits_all(waiter.player, core) {
+    if except != client
+        and grouping.fits_all(waiter.player, core)
+        and not @offers.by_client.has(client) {
       clients.push(client)
       candidates.push(waiter.player)
     }
@@ -537,6 +579,14 @@ fn Lobby.count_players(self, test: fn(Player) -> Bool) -> Int {
   var count = @queue.count((_, waiter) => test(waiter.player))
   for _, game in @matches { count += game.seats.count((_, seat) => test(seat.player)) }
   count
+}
+
+fn Lobby.quit_queue(edit self, edit report: Report, client: ClientId, why: OfferFailure) {
+  if @offers.by_client.get(client) is some(purpose) {
+    @offers.withdraw(edit report, purpose, why, @queue[client].player.name, gone: client)
+  }
+
+  @dequeue([client])
 }
 
 // Unlike swap_remove, this keeps the others in their order.

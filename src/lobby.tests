@@ -233,6 +233,7 @@ fn small_lobby(size: GroupSize) -> Lobby {
     max_band: 12,
     grace,
     refill_wait,
+    ready_check: 0s,
     max_players: 100,
     max_per_address: 100,
   })

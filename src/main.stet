@@ -37,6 +37,7 @@ data Options is cli.Cli {
   max_band: Band = 400,          // the ceiling on a band
   grace: Interval = 30s,         // how long a seat is held after its connection drops
   refill_wait: Wait = 15s,       // how long a match waits for a replacement before it's cancelled
+  ready_check: Wait = 0s,        // how long players have to say they're ready, or 0s not to ask
   max_players: Quota = 5000,     // how many may be waiting or seated, counting held seats
   max_per_address: Quota = 500,  // how many of those may come from one address
 }
@@ -52,6 +53,7 @@ fn Options.rules(self) -> Rules {
     max_band: @max_band,
     grace: @grace,
     refill_wait: @refill_wait,
+    ready_check: @ready_check,
     max_players: @max_players,
     max_per_address: @max_per_address,
   }

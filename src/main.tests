@@ -200,6 +200,7 @@ test "the defaults are those that README.md gives"
     max_band: 400,
     grace: 30s,
     refill_wait: 15s,
+    ready_check: 0s,
     max_players: 5000,
     max_per_address: 500,
   }
@@ -216,6 +217,7 @@ test "an option that makes no sense is refused" with scenarios {
       "--size 3 --max-players 2",
       "--max-players 10001",
       "--grace 0s",
+      "--ready-check=-1s",
     )
     expect scenarios.run_command("--listen 127.0.0.1:8090 {flags}").exit_code == 2
   })
@@ -624,5 +626,105 @@ test "a drop is noticed while the connection still has commands waiting" with sc
     close("a")
     wait(200ms)
     expect receive("b") == "dropped ann held 30s\n"
+  })
+}
+
+fn with_ready_check(flags: [Str], scene: fn()) {
+  var settings: List<Str> = ["--ready-check", "10s"]
+  settings.extend(flags)
+  with_lobby(settings, scene)
+}
+
+// Like `send`, but leaves out the lines that say that a band has widened.
+fn say(connection: Str, text: Str) -> Text {
+  lines = send(connection, text).lines().filter(line => not line.starts_with("band "))
+  lines.map(line => "{line}\n").join("")
+}
+
+fn hear(connection: Str) -> Text { say(connection, "") }
+
+// Has ann and bob offered a match of two, on connections "a" and "b".
+fn offer_to_ann_and_bob() {
+  expect say("a", "join ann 1500\n") == "queued ann 1500 band 50\n"
+  expect say("b", "join bob 1520\n") == "queued bob 1520 band 50\noffer 10s\n"
+  expect hear("a") == "offer 10s\n"
+}
+
+test "offered players are seated once all of them are ready" with scenarios {
+  with_ready_check([], () => {
+    offer_to_ann_and_bob()
+    expect say("a", "ready\n") == "ready 1 of 2\n" and hear("b") == "ready 1 of 2\n"
+    expect say("a", "ready\n") == "ready 1 of 2\n" and hear("b") == ""
+    expect say("b", "status\n") == "offered 1 of 2\n"
+
+    (to_bob, bobs_token) = cut_token(say("b", "ready\n"))
+    (to_ann, anns_token) = cut_token(hear("a"))
+    expect to_bob == "ready 2 of 2\nmatched 1 ann:1500 bob:1520\n" and to_ann == to_bob
+    expect anns_token != bobs_token
+    expect is_error(say("b", "ready\n"), "no_offer")
+  })
+}
+
+test "without the check, ready is refused and nobody is asked" with scenarios {
+  with_lobby([], () => {
+    expect is_error(send("a", "ready\n"), "no_offer")
+    expect send("a", "join ann 1500\n") == "queued ann 1500 band 50\n"
+    expect send("a", "redy\n")
+      == "error bad_command the commands are join, ready, resume, status, leave and done\n"
+    expect cut_token(send("b", "join bob 1520\n")).0
+      == "queued bob 1520 band 50\nmatched 1 ann:1500 bob:1520\n"
+    expect cut_token(receive("a")).0 == "matched 1 ann:1500 bob:1520\n"
+  })
+}
+
+test "an offered player is still waiting, and their band goes on widening" with scenarios {
+  with_ready_check(["--max-players", "3"], () => {
+    offer_to_ann_and_bob()
+    expect is_error(send("c", "join ANN 1500\n"), "name_taken")
+    expect send("c", "join cat 1500\n") == "queued cat 1500 band 50\n"
+    expect is_error(send("d", "join dan 1500\n"), "lobby_full")
+    expect is_error(send("a", "done\n"), "not_seated")
+    wait(5s)
+    expect send("a", "status\n") == "band 100\noffered 0 of 2\n"
+  })
+}
+
+test "when an offered player leaves, the other is offered again from their old place"
+    with scenarios {
+  with_ready_check([], () => {
+    offer_to_ann_and_bob()
+    expect say("c", "join cat 1450\n") == "queued cat 1450 band 50\n"
+    expect say("d", "join dan 1550\n") == "queued dan 1550 band 50\n"
+    since = checkpoint()
+    expect say("b", "leave\n") == "left\n"
+    expect hear("a") == "withdrawn\noffer 10s\n" and hear("c") == "offer 10s\n"
+    expect say("d", "status\n") == "queued dan 1550 band 50\n"
+    expect since.log_lines() == [`info: offer failed reason="left" by="bob"`]
+  })
+}
+
+test "a drop fails an offer even after an answer, and no seat is held" with scenarios {
+  with_ready_check(["--size", "3"], () => {
+    since = checkpoint()
+    for name in ["ann", "bob", "cat"] { _ = say(name, "join {name} 1500\n") }
+    expect say("ann", "ready\n") == "offer 10s\nready 1 of 3\n"
+    expect hear("bob") == "offer 10s\nready 1 of 3\n" and hear("cat") == "ready 1 of 3\n"
+    close("ann")
+    expect hear("bob") == "withdrawn\n" and hear("cat") == "withdrawn\n"
+    expect say("bob", "status\n") == "queued bob 1500 band 50\n"
+    expect since.log_lines() == [`info: offer failed reason="dropped" by="ann"`]
+    expect say("ann", "join ann 9000\n") == "queued ann 9000 band 50\n"
+  })
+}
+
+test "players who answer at once are each counted once, and seated together" with scenarios {
+  with_ready_check(["--size", "3"], () => {
+    for i in 0..3 { _ = say("c{i}", "join p{i} 1500\n") }
+    for i in 0..3 { _ = hear("c{i}") }
+    replies = simulate(only: [], () => tasks.map_index(3, i => say("c{i}", "ready\n")))
+    for i, reply in replies {
+      expect cut_token(reply + hear("c{i}")).0
+        == "ready 1 of 3\nready 2 of 3\nready 3 of 3\nmatched 1 p0:1500 p1:1500 p2:1500\n"
+    }
   })
 }

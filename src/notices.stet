@@ -4,7 +4,7 @@ import ./players { Band, ClientId, Name, Player }
 import ./tokens { Fingerprint, MatchId, Serial, Token }
 
 pub table Refusal | explanation: Str {
-  bad_command     | "the commands are join, resume, status, leave and done"
+  bad_command     | "the commands are join, ready, resume, status, leave and done"
   bad_name        | "a name is 1 to 20 letters, digits, _ or -"
   bad_rating      | "a rating is a whole number from 0 to 100000"
   bad_token       | "that token is unknown, used or expired"
@@ -14,6 +14,7 @@ pub table Refusal | explanation: Str {
   already_joined  | "leave first"
   not_joined      | "join first"
   not_seated      | "you aren't in a match"
+  no_offer        | "you have no offer to answer"
 }
 
 pub data Member { player: Player, is_held: Bool = false }
@@ -24,6 +25,10 @@ pub type Notice =
   | idle
   | queued(Player)
   | widened(Band)
+  | offer(time: Duration)
+  | offered(answers: Size, players: Size)
+  | ready(answers: Size, players: Size)
+  | withdrawn
   | matched(Roster)
   | seated(Roster)
   | token(Token)

@@ -3,7 +3,7 @@ import ./notices { Notice, Refusal, Roster }
 import ./players { Name, Rating }
 import ./tokens { Token }
 
-pub type Command = join(name: Name, rating: Rating) | resume(Token) | status | leave | done
+pub type Command = join(name: Name, rating: Rating) | ready | resume(Token) | status | leave | done
 
 // Returns none for a blank line. A refusal never repeats the line, which might hold a token.
 pub fn parse_command(line: [u8]) -> Command? fails Refusal {
@@ -14,6 +14,7 @@ pub fn parse_command(line: [u8]) -> Command? fails Refusal {
       Name.of(name) else fail Refusal.bad_name,
       parse_rating(rating) else fail Refusal.bad_rating,
     )
+    ["ready"] => :ready
     ["resume", token] => :resume(tokens.parse(token) else fail Refusal.bad_token)
     ["status"] => :status
     ["leave"] => :leave
@@ -33,6 +34,10 @@ pub fn format_notice(notice: Notice) -> Text {
     :idle => "idle"
     :queued(player) => "queued {player.name} {player.rating} band {player.band}"
     :widened(band) => "band {band}"
+    :offer(time) => "offer {time}"
+    :offered(answers, size) => "offered {answers} of {size}"
+    :ready(answers, size) => "ready {answers} of {size}"
+    :withdrawn => "withdrawn"
     :matched(roster) => "matched {format_roster(roster)}"
     :seated(roster) => "seated {format_roster(roster)}"
     :token(token) => "token {token.spell_out()}"

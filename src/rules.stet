@@ -14,6 +14,7 @@ pub data Rules {
   max_band: Band,
   grace: Interval,
   refill_wait: Wait,
+  ready_check: Wait,  // At 0s, players are seated without being asked.
   max_players: Quota,
   max_per_address: Quota,
 } where initial_band <= max_band

@@ -6,6 +6,7 @@ const usual = Rules {
   max_band: 150,
   grace: 30s,
   refill_wait: 15s,
+  ready_check: 0s,
   max_players: 10,
   max_per_address: 10,
 }
