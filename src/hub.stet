@@ -84,7 +84,7 @@ fn State.make_room(edit self) {
 fn State.run(edit self, edit report: Report, client: ClientId, source: u64, command: Command) {
   match command {
     :join(name, rating) => @lobby.join(edit report, client, name, rating, source, Clock.monotonic())
-    :ready => @lobby.ready(edit report, client)
+    :ready => @lobby.ready(edit report, client, Clock.monotonic())
     :resume(token) => @lobby.resume(edit report, client, token, Clock.monotonic())
     :done => @lobby.finish(edit report, client)
     :status => @lobby.tell_status(edit report, client)

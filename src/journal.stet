@@ -3,7 +3,7 @@ import logging
 import ./players { Name, Player }
 import ./tokens { MatchId }
 
-pub type OfferFailure = left | dropped
+pub type OfferFailure = missed | left | dropped
 
 pub type Event =
   | formed(MatchId, List<Player>)

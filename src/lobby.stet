@@ -3,7 +3,7 @@ import ./grouping { within_bands }
 import ./journal { OfferFailure }
 import ./matches { Match, Seat }
 import ./notices { Grant, Refusal, Report }
-import ./offers { Offers, Purpose }
+import ./offers { Cause, Offers, Purpose }
 import ./players { ClientId, Name, Player, Rating }
 import ./rules { Rules }
 import ./tokens { MatchId, Serial, Token }
@@ -210,14 +210,14 @@ pub fn Lobby.join(
   player = Player { name, rating, band: @rules.initial_band, source }
   @queue[client] = Waiter { player, joined_at: now }
   report.tell(client, :queued(player))
-  @try_to_match(edit report, client)
+  @try_to_match(edit report, client, now)
 }
 
 // Answers the client's offer. The last answer seats everyone in it.
-pub fn Lobby.ready(edit self, edit report: Report, client: ClientId) {
+pub fn Lobby.ready(edit self, edit report: Report, client: ClientId, now: MonotonicTime) {
   claim if (old report).grants() == [] { @may_send(report) }
 
-  purpose = @offers.answer(edit report, client)
+  purpose = @offers.answer(edit report, client, now)
   if not @offers.by_purpose[purpose].is_accepted() { return }
   offer = @offers.close(purpose) else return
 
@@ -289,7 +289,7 @@ pub fn Lobby.leave(edit self, edit report: Report, client: ClientId, now: Monoto
 
   if not @has_joined(client) { fail Refusal.not_joined }
   report.tell(client, :left)
-  (id, serial) = @seat_of(client) else return @quit_queue(edit report, client, :left)
+  (id, serial) = @seat_of(client) else return @quit_queue(edit report, client, :left, now)
   @matches[id].release(edit report, serial, now)
 }
 
@@ -316,7 +316,7 @@ pub fn Lobby.disconnect(edit self, edit report: Report, client: ClientId, now: M
     @seat_at(id, serial) == Seat { ..seat, occupant: :held(now + @rules.grace) }
   }
 
-  (id, serial) = @seat_of(client) else return @quit_queue(edit report, client, :dropped)
+  (id, serial) = @seat_of(client) else return @quit_queue(edit report, client, :dropped, now)
   @matches[id].hold(edit report, serial, now, @rules.grace)
 }
 
@@ -345,6 +345,7 @@ pub fn Lobby.advance(edit self, edit report: Report, now: MonotonicTime) {
   // Short-handed matches get the first pick of the queue.
   claim before Lobby.try_to_match { Lobby.refill_matches returned _ }
 
+  @expire_offers(edit report, now)
   widened = @widen_bands(edit report, now)
   spec with_bands = self
   @release_expired_seats(edit report, now)
@@ -363,8 +364,16 @@ pub fn Lobby.advance(edit self, edit report: Report, now: MonotonicTime) {
   // No match could form before, so any that can now includes a player whose band has widened, or
   // whose offer was withdrawn.
   choosers = @offers.take_withdrawn().union(Set.of(widened))
-  @form_matches(edit report, @queue.keys().filter(client => choosers.has(client)))
+  @form_matches(edit report, @queue.keys().filter(client => choosers.has(client)), now)
   prove seats_only_waiters(with_bands, self)
+}
+
+fn Lobby.expire_offers(edit self, edit report: Report, now: MonotonicTime) {
+  for purpose in @offers.by_purpose.keys() {
+    if @offers.by_purpose[purpose].is_overdue(now) {
+      @fail_offer(edit report, purpose, Cause { why: :missed }, now)
+    }
+  }
 }
 
 fn Lobby.release_expired_seats(edit self, edit report: Report, now: MonotonicTime) {
@@ -409,7 +418,7 @@ fn Lobby.cancel_matches(edit self, edit report: Report, now: MonotonicTime) {
   @matches.retain((_, game) => not game.seats.is_empty())
 }
 
-fn Lobby.form_matches(edit self, edit report: Report, clients: [ClientId]) {
+fn Lobby.form_matches(edit self, edit report: Report, clients: [ClientId], now: MonotonicTime) {
   claim if (old self).may_send(old report) { @may_send(report) }
 
   for client in clients {
@@ -426,7 +435,7 @@ fn Lobby.form_matches(edit self, edit report: Report, clients: [ClientId]) {
       }
     }
 
-    @try_to_match(edit report, client)
+    @try_to_match(edit report, client, now)
   }
 }
 
@@ -452,7 +461,7 @@ fn Lobby.widen_bands(edit self, edit report: Report, now: MonotonicTime) -> List
 }
 
 // Forms a match around this client, or offers one, if it's still free and enough others fit.
-fn Lobby.try_to_match(edit self, edit report: Report, client: ClientId) {
+fn Lobby.try_to_match(edit self, edit report: Report, client: ClientId, now: MonotonicTime) {
   claim if (old self).may_send(old report) { @may_send(report) }
   claim every id, game in old @matches { identical(@matches.get(id), game) }
 
@@ -460,7 +469,7 @@ fn Lobby.try_to_match(edit self, edit report: Report, client: ClientId) {
   if @offers.by_client.has(client) { return }
   var group = @pick_waiters([waiter.player], @rules.match_size - 1, except: client) else return
   group.push((client, waiter.player))
-  @offer_or_seat(edit report, :new_match(client), group)
+  @offer_or_seat(edit report, :new_match(client), group, now)
 }
 
 fn Lobby.offer_or_seat(
@@ -468,11 +477,12 @@ fn Lobby.offer_or_seat(
   edit report: Report,
   purpose: Purpose,
   group: [(ClientId, Player)],
+  now: MonotonicTime,
 ) {
   if @rules.ready_check == 0s {
     @seat_group(edit report, group)
   } else {
-    @offers.open(edit report, purpose, group, @rules.ready_check)
+    @offers.open(edit report, purpose, group, @rules.ready_check, now)
   }
 }
 
@@ -581,12 +591,30 @@ fn Lobby.count_players(self, test: fn(Player) -> Bool) -> Int {
   count
 }
 
-fn Lobby.quit_queue(edit self, edit report: Report, client: ClientId, why: OfferFailure) {
+fn Lobby.quit_queue(
+  edit self,
+  edit report: Report,
+  client: ClientId,
+  why: OfferFailure,
+  now: MonotonicTime,
+) {
   if @offers.by_client.get(client) is some(purpose) {
-    @offers.withdraw(edit report, purpose, why, @queue[client].player.name, gone: client)
+    cause = Cause { why, who: [@queue[client].player.name], gone: client }
+    @fail_offer(edit report, purpose, cause, now)
   }
 
   @dequeue([client])
+}
+
+fn Lobby.fail_offer(
+  edit self,
+  edit report: Report,
+  purpose: Purpose,
+  cause: Cause,
+  now: MonotonicTime,
+) {
+  missed = @offers.withdraw(edit report, purpose, cause, now)
+  if not missed.is_empty() { @dequeue(missed) }
 }
 
 // Unlike swap_remove, this keeps the others in their order.

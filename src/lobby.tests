@@ -2,6 +2,7 @@
 // Referee is written from the spec's words, and calls none of the lobby's rules.
 import random
 import ./notices { Notice, Roster }
+import ./protocol
 
 const grace = 3s
 const refill_wait = 2s
@@ -224,7 +225,7 @@ fn Referee.take_step(edit self, edit lobby: Lobby, edit rng: random.Rng) {
   }
 }
 
-fn small_lobby(size: GroupSize) -> Lobby {
+fn small_lobby(size: GroupSize, ready_check: rules.Wait = 0s) -> Lobby {
   Lobby.new(Rules {
     match_size: size,
     initial_band: 2,
@@ -233,7 +234,7 @@ fn small_lobby(size: GroupSize) -> Lobby {
     max_band: 12,
     grace,
     refill_wait,
-    ready_check: 0s,
+    ready_check,
     max_players: 100,
     max_per_address: 100,
   })
@@ -255,4 +256,31 @@ test "of the players whose bands widen at once, the one who has waited longest c
   lobby.join(edit report, ClientId(5), "eve", 14, 0, start)
   lobby.advance(edit report, start + 1s)
   expect lobby.queue.keys() == [ClientId(5)]
+}
+
+// Joins a player of rating 0 for each name, as clients 1, 2 and so on.
+fn Lobby.join_all(edit self, names: [Name], now: MonotonicTime) {
+  var report = Report.new()
+  for at, name in names { @join(edit report, ClientId(at + 1), name, 0, 0, now) }
+}
+
+test "an answer counts until the deadline, and not at it, even before the tick" {
+  var lobby = small_lobby(2, ready_check: 1s), report = Report.new()
+  start = Clock.monotonic()
+  lobby.join_all(["ann", "bob"], start)
+  lobby.ready(edit report, ClientId(1), start + 999ms)
+  expect lobby.ready(edit report, ClientId(each(1, 2)), start + 1s) fails :no_offer
+  expect lobby.matches.is_empty()
+}
+
+test "a player who has missed the deadline isn't let off by one who leaves before the tick" {
+  var lobby = small_lobby(3, ready_check: 1s), early = Report.new(), report = Report.new()
+  start = Clock.monotonic()
+  lobby.join_all(["ann", "bob", "cat"], start)
+  for number in [1, 2] { lobby.ready(edit early, ClientId(number), start) }
+  lobby.leave(edit report, ClientId(1), start + 1s)
+  expect report.notices.map(((client, notice)) => (Int(client), protocol.format_notice(notice)))
+    == [(1, "left"), (2, "withdrawn"), (3, "missed")]
+  expect report.events == [:offer_failed(:missed, ["cat"])]
+  expect lobby.queue.keys() == [ClientId(2)]
 }

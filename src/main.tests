@@ -728,3 +728,36 @@ test "players who answer at once are each counted once, and seated together" wit
     }
   })
 }
+
+test "a player who doesn't answer is out of the queue, and no answer carries over" with scenarios {
+  with_ready_check([], () => {
+    since = checkpoint()
+    offer_to_ann_and_bob()
+    _ = say("a", "ready\n")
+    wait(9s)
+    expect hear("b") == "ready 1 of 2\n"
+    wait(1s)
+    expect hear("b") == "missed\n" and hear("a") == "withdrawn\n"
+    expect since.log_lines() == [`info: offer failed reason="missed" by="bob"`]
+    expect is_error(say("b", "ready\n"), "no_offer")
+    expect say("b", "status\n") == "idle\n"
+    expect say("a", "status\n") == "queued ann 1500 band 150\n"
+
+    expect say("b", "join bob 1520\n") == "queued bob 1520 band 50\noffer 10s\n"
+    expect say("b", "ready\n") == "ready 1 of 2\n"
+    expect cut_token(say("a", "ready\n")).0
+      == "offer 10s\nready 1 of 2\nready 2 of 2\nmatched 1 ann:1500 bob:1520\n"
+  })
+}
+
+test "players who were silent for a long offer have a minute to join again" with scenarios {
+  with_lobby(["--ready-check", "90s", "--widen-by", "0"], () => {
+    since = checkpoint()
+    _ = send("a", "join ann 1500\n")
+    _ = send("b", "join bob 1520\n")
+    wait(145s)
+    expect receive("b") == "missed\n"
+    expect send("b", "join bob 1520\n") == "queued bob 1520 band 50\n"
+    expect since.log_lines() == [`info: offer failed reason="missed" by="ann bob"`]
+  })
+}

@@ -28,6 +28,7 @@ pub type Notice =
   | offer(time: Duration)
   | offered(answers: Size, players: Size)
   | ready(answers: Size, players: Size)
+  | missed
   | withdrawn
   | matched(Roster)
   | seated(Roster)

@@ -37,6 +37,7 @@ pub fn format_notice(notice: Notice) -> Text {
     :offer(time) => "offer {time}"
     :offered(answers, size) => "offered {answers} of {size}"
     :ready(answers, size) => "ready {answers} of {size}"
+    :missed => "missed"
     :withdrawn => "withdrawn"
     :matched(roster) => "matched {format_roster(roster)}"
     :seated(roster) => "seated {format_roster(roster)}"
