@@ -86,7 +86,7 @@ fn State.run(edit self, edit report: Report, client: ClientId, source: u64, comm
     :join(name, rating) => @lobby.join(edit report, client, name, rating, source, Clock.monotonic())
     :ready => @lobby.ready(edit report, client, Clock.monotonic())
     :resume(token) => @lobby.resume(edit report, client, token, Clock.monotonic())
-    :done => @lobby.finish(edit report, client)
+    :done => @lobby.finish(edit report, client, Clock.monotonic())
     :status => @lobby.tell_status(edit report, client)
     :leave => @lobby.leave(edit report, client, Clock.monotonic())
   }

@@ -3,7 +3,7 @@ import logging
 import ./players { Name, Player }
 import ./tokens { MatchId }
 
-pub type OfferFailure = missed | left | dropped
+pub type OfferFailure = missed | left | dropped | seat_released | match_finished | all_away
 
 pub type Event =
   | formed(MatchId, List<Player>)

@@ -222,7 +222,8 @@ pub fn Lobby.ready(edit self, edit report: Report, client: ClientId, now: Monoto
   offer = @offers.close(purpose) else return
 
   // Their bands may have widened since they were picked.
-  @seat_group(edit report, offer.group.map(member => (member.0, @queue[member.0].player)))
+  group = offer.group.map(member => (member.0, @queue[member.0].player))
+  @seat_group(edit report, purpose, group)
 }
 
 pub fn Lobby.resume(
@@ -290,16 +291,18 @@ pub fn Lobby.leave(edit self, edit report: Report, client: ClientId, now: Monoto
   if not @has_joined(client) { fail Refusal.not_joined }
   report.tell(client, :left)
   (id, serial) = @seat_of(client) else return @quit_queue(edit report, client, :left, now)
+  @fail_refill(edit report, id, serial, :seat_released, now)
   @matches[id].release(edit report, serial, now)
 }
 
 // Leaves a match whose game has ended, so that nobody is seated in the player's place.
-pub fn Lobby.finish(edit self, edit report: Report, client: ClientId) {
+pub fn Lobby.finish(edit self, edit report: Report, client: ClientId, now: MonotonicTime) {
   claim leaves_others_alone(client, old self, self)
   claim report.grants() == (old report).grants()
 
   (id, serial) = @seat_of(client) else fail Refusal.not_seated
   report.tell(client, :left)
+  @fail_refill(edit report, id, serial, :match_finished, now)
   @matches[id].finish(edit report, serial)
 }
 
@@ -318,6 +321,7 @@ pub fn Lobby.disconnect(edit self, edit report: Report, client: ClientId, now: M
 
   (id, serial) = @seat_of(client) else return @quit_queue(edit report, client, :dropped, now)
   @matches[id].hold(edit report, serial, now, @rules.grace)
+  if not @matches[id].wants_refill() { @fail_refill(edit report, id, serial, :all_away, now) }
 }
 
 // Does all that the passing of time calls for.
@@ -352,7 +356,7 @@ pub fn Lobby.advance(edit self, edit report: Report, now: MonotonicTime) {
   prove keeps_held_seats(old self, self, now), no_token_revives(old self, self)
   prove seats_only_waiters(with_bands, self), has_no_expired_seats(self, now)
   prove every client, waiter in @queue { with_bands.queue.get(client) == waiter }
-  @refill_matches(edit report)
+  @refill_matches(edit report, now)
   prove keeps_held_seats(old self, self, now), no_token_revives(old self, self)
   prove seats_only_waiters(with_bands, self), has_no_expired_seats(self, now)
   prove every client, waiter in @queue { with_bands.queue.get(client) == waiter }
@@ -368,10 +372,16 @@ pub fn Lobby.advance(edit self, edit report: Report, now: MonotonicTime) {
   prove seats_only_waiters(with_bands, self)
 }
 
+// Fails each offer whose time has run out, or whose match is about to lose a held seat.
 fn Lobby.expire_offers(edit self, edit report: Report, now: MonotonicTime) {
   for purpose in @offers.by_purpose.keys() {
     if @offers.by_purpose[purpose].is_overdue(now) {
       @fail_offer(edit report, purpose, Cause { why: :missed }, now)
+    } else if purpose is :refill(id) {
+      who = @matches[id].expired_names(now)
+      if not who.is_empty() {
+        @fail_offer(edit report, purpose, Cause { why: :seat_released, who }, now)
+      }
     }
   }
 }
@@ -384,7 +394,7 @@ fn Lobby.release_expired_seats(edit self, edit report: Report, now: MonotonicTim
   for _, edit game in @matches { game.release_expired(edit report, now) }
 }
 
-fn Lobby.refill_matches(edit self, edit report: Report) {
+fn Lobby.refill_matches(edit self, edit report: Report, now: MonotonicTime) {
   claim if (old self).has_filled(old report) { @has_filled(report) }
 
   for id in @matches.keys() {
@@ -395,7 +405,7 @@ fn Lobby.refill_matches(edit self, edit report: Report) {
     invariant @rules == old @rules
     invariant every each_id, _ in @matches { (old @matches).has(each_id) }
 
-    @try_to_refill(edit report, id)
+    @try_to_refill(edit report, id, now)
   }
 }
 
@@ -405,8 +415,10 @@ fn Lobby.cancel_matches(edit self, edit report: Report, now: MonotonicTime) {
     if game.is_full() and not game.seats.is_empty() { identical(@matches.get(id), game) }
   }
 
-  for _, edit game in @matches {
-    if game.is_due_to_cancel(now, @rules.refill_wait) { game.cancel(edit report) }
+  for id, edit game in @matches {
+    if game.is_due_to_cancel(now, @rules.refill_wait) and not @offers.is_refilling(id) {
+      game.cancel(edit report)
+    }
   }
 
   prove every id, earlier in old @matches {
@@ -480,35 +492,40 @@ fn Lobby.offer_or_seat(
   now: MonotonicTime,
 ) {
   if @rules.ready_check == 0s {
-    @seat_group(edit report, group)
+    @seat_group(edit report, purpose, group)
   } else {
     @offers.open(edit report, purpose, group, @rules.ready_check, now)
   }
 }
 
-fn Lobby.seat_group(edit self, edit report: Report, group: [(ClientId, Player)]) {
+fn Lobby.seat_group(edit self, edit report: Report, purpose: Purpose, group: [(ClientId, Player)]) {
   @dequeue(group.map(member => member.0))
-
-  @matches_formed += 1
-  var game = Match.new(@matches_formed)
-  game.seat_all(edit report, group)
-  report.log(:formed(game.id, game.players()))
-  @matches[@matches_formed] = game
+  match purpose {
+    :new_match(_) => {
+      @matches_formed += 1
+      var game = Match.new(@matches_formed)
+      game.seat_all(edit report, group)
+      report.log(:formed(game.id, game.players()))
+      @matches[@matches_formed] = game
+    }
+    :refill(id) => {
+      @matches[id].seat_all(edit report, group)
+      report.log(:refilled(id, @matches[id].players()))
+    }
+  }
 }
 
 // Fills all of a match's empty seats or none, so that nobody gives up their place in the queue for
 // a match that's then cancelled for want of another.
-fn Lobby.try_to_refill(edit self, edit report: Report, id: MatchId) {
+fn Lobby.try_to_refill(edit self, edit report: Report, id: MatchId, now: MonotonicTime) {
   claim if (old self).has_filled(old report) { @has_filled(report) }
 
   claim every other, _ in @matches { (old @matches).has(other) }
 
   game = @matches.get(id) else return
-  if not game.wants_refill() { return }
+  if not game.wants_refill() or @offers.is_refilling(id) { return }
   group = @pick_waiters(game.players(), @rules.match_size - game.seats.size) else return
-  @dequeue(group.map(member => member.0))
-  @matches[id].seat_all(edit report, group)
-  report.log(:refilled(id, @matches[id].players()))
+  @offer_or_seat(edit report, :refill(id), group, now)
 }
 
 // Picks waiting players who have no offer, and who fit with `core` and with each other. It favors
@@ -606,6 +623,20 @@ fn Lobby.quit_queue(
   @dequeue([client])
 }
 
+// Fails any offer to refill this match, because of the player in this seat.
+fn Lobby.fail_refill(
+  edit self,
+  edit report: Report,
+  id: MatchId,
+  serial: Serial,
+  why: OfferFailure,
+  now: MonotonicTime,
+) {
+  if not @offers.is_refilling(id) { return }
+  cause = Cause { why, who: [@matches[id].seats[serial].player.name] }
+  @fail_offer(edit report, :refill(id), cause, now)
+}
+
 fn Lobby.fail_offer(
   edit self,
   edit report: Report,
@@ -615,6 +646,7 @@ fn Lobby.fail_offer(
 ) {
   missed = @offers.withdraw(edit report, purpose, cause, now)
   if not missed.is_empty() { @dequeue(missed) }
+  if purpose is :refill(id) { @matches[id].note_failed_offer(now, @rules.refill_wait) }
 }
 
 // Unlike swap_remove, this keeps the others in their order.

@@ -187,11 +187,11 @@ fn Referee.leave(edit self, edit lobby: Lobby, edit report: Report, client: Clie
 
 fn Referee.finish(edit self, edit lobby: Lobby, edit report: Report, client: ClientId) {
   at = @place_of(client) else {
-    expect lobby.finish(edit report, client) fails :not_seated
+    expect lobby.finish(edit report, client, @now) fails :not_seated
     return
   }
 
-  lobby.finish(edit report, client)
+  lobby.finish(edit report, client, @now)
   @finished.add(@places.remove(at).match_id)
 }
 
@@ -283,4 +283,28 @@ test "a player who has missed the deadline isn't let off by one who leaves befor
     == [(1, "left"), (2, "withdrawn"), (3, "missed")]
   expect report.events == [:offer_failed(:missed, ["cat"])]
   expect lobby.queue.keys() == [ClientId(2)]
+}
+
+test "after a refill has failed too late, done still ends the match, and a drop still holds a seat" {
+  var lobby = small_lobby(2, ready_check: 5s), report = Report.new()
+  start = Clock.monotonic()
+  lobby.join_all(["ann", "bob", "cat"], start)
+  for number in [1, 2] { lobby.ready(edit report, ClientId(number), start) }
+  lobby.leave(edit report, ClientId(2), start)
+  lobby.advance(edit report, start)
+  late = start + refill_wait
+  lobby.leave(edit report, ClientId(3), late)
+
+  // Neither a match that's over nor a seat that's held is cancelled.
+  is_done = each(true, false)
+  if is_done {
+    lobby.finish(edit report, ClientId(1), late)
+  } else {
+    lobby.disconnect(edit report, ClientId(1), late)
+  }
+
+  lobby.advance(edit report, late)
+  expect not report.events.has(:cancelled(1))
+  lobby.advance(edit report, late + grace)
+  expect report.events.has(:cancelled(1)) == not is_done
 }

@@ -761,3 +761,99 @@ test "players who were silent for a long offer have a minute to join again" with
     expect since.log_lines() == [`info: offer failed reason="missed" by="ann bob"`]
   })
 }
+
+// Seats these players at 1500, each on a connection of their own name. Returns their tokens.
+fn seat_when_ready(names: [Str]) -> List<Text> {
+  for name in names { _ = say(name, "join {name} 1500\n") }
+  replies = names.map(name => say(name, "ready\n"))
+  List.filled_by(names.size, at => cut_token(replies[at] + hear(names[at])).1)
+}
+
+// Bob leaves ann alone in match 1, and 11 seconds later cat is offered his seat. Returns ann's
+// token.
+fn offer_refill_to_cat() -> Text {
+  offer_to_ann_and_bob()
+  _ = say("a", "ready\n")
+  _ = say("b", "ready\n")
+  token = cut_token(hear("a")).1
+  _ = say("b", "leave\n")
+  expect hear("a") == "released bob\n"
+  wait(11s)
+  expect say("c", "join cat 1510\n") + hear("c") == "queued cat 1510 band 50\noffer 10s\n"
+  token
+}
+
+test "only the newcomer is asked in a refill, and the match waits for the answer" with scenarios {
+  with_ready_check([], () => {
+    _ = offer_refill_to_cat()
+    wait(8s)
+    expect hear("a") == ""
+    expect cut_token(say("c", "ready\n")).0 == "ready 1 of 1\nmatched 1 ann:1500 cat:1510\n"
+    expect hear("a") == "refilled 1 ann:1500 cat:1510\n"
+  })
+}
+
+test "a refill that fails after the wait has run out is the match's last" with scenarios {
+  with_ready_check([], () => {
+    _ = offer_refill_to_cat()
+    wait(9s)
+    expect say("d", "join dan 1510\n") == "queued dan 1510 band 50\n"
+    wait(1s)
+    expect hear("c") == "missed\n" and hear("a") == "cancelled 1\n"
+    expect say("d", "status\n") == "queued dan 1510 band 50\n"
+  })
+}
+
+test "a refill that fails before the wait has run out is followed by another" with scenarios {
+  with_ready_check([], () => {
+    _ = offer_refill_to_cat()
+    expect say("d", "join dan 1510\n") + hear("d") == "queued dan 1510 band 50\n"
+    _ = say("c", "leave\n")
+    expect hear("d") == "offer 10s\n" and hear("a") == ""
+  })
+}
+
+test "a refill is withdrawn while everyone is away, and resume needs no ready" with scenarios {
+  with_ready_check([], () => {
+    token = offer_refill_to_cat()
+    wait(each(1s, 5s))  // The held seat keeps the match alive even once its wait has run out.
+    since = checkpoint()
+    close("a")
+    expect hear("c") == "withdrawn\n"
+    expect since.was_logged(`offer failed reason="all_away" by="ann"`)
+    wait(1s)
+    expect cut_token(say("a2", "resume {token}\n")).0 == "resumed 1 ann:1500\n"
+    expect hear("c") == "offer 10s\n"
+  })
+}
+
+test "a refill is withdrawn when its match loses another seat, or is finished" with scenarios {
+  (command, reason) = each(("leave", "seat_released"), ("done", "match_finished"))
+  with_ready_check(["--size", "3"], () => {
+    _ = seat_when_ready(["ann", "bob", "cat"])
+    _ = say("ann", "leave\n")
+    expect (say("dan", "join dan 1500\n") + hear("dan")).ends_with("offer 10s\n")
+    wait(9s)
+    since = checkpoint()
+    _ = say("bob", "{command}\n")
+    expect hear("dan") == "withdrawn\n"
+    expect since.was_logged("offer failed reason=\"{reason}\" by=\"bob\"")
+    wait(10s)
+    expect hear("cat").ends_with(if command == "done" { "finished bob\n" } else { "cancelled 1\n" })
+  })
+}
+
+test "a refill outlasts one player's drop, but not the end of their grace" with scenarios {
+  with_ready_check(["--size", "3", "--grace", "3s"], () => {
+    _ = seat_when_ready(["ann", "bob", "cat"])
+    _ = say("ann", "leave\n")
+    expect (say("dan", "join dan 1500\n") + hear("dan")).ends_with("offer 10s\n")
+    since = checkpoint()
+    close("bob")
+    wait(2s)
+    expect hear("dan") == ""
+    wait(1s)
+    expect hear("dan") == "withdrawn\n"
+    expect since.was_logged(`offer failed reason="seat_released" by="bob"`)
+  })
+}

@@ -14,7 +14,8 @@ fn Seat.has_expired(self, now: MonotonicTime) -> Bool { @occupant is :held(until
 
 // A match is short-handed from when a seat is released until it's refilled. Once a player says
 // that the game is over, it's neither refilled nor cancelled, and lasts until its last seat goes.
-pub type Phase = full | short_handed(since: MonotonicTime) | over
+// One that's out of time gets no more offers, and only waits to be cancelled.
+pub type Phase = full | short_handed(since: MonotonicTime) | out_of_time | over
 
 pub type Match {
   pub readonly id: MatchId,
@@ -110,9 +111,26 @@ pub fn Match.wants_refill(self) -> Bool {
 
 // A held seat puts the cancellation off, or its player would lose it before their grace had ended.
 pub fn Match.is_due_to_cancel(self, now: MonotonicTime, refill_wait: Duration) -> Bool {
-  @phase is :short_handed(since)
-    and (now - since >= refill_wait or @seats.is_empty())
-    and @seats.all((_, seat) => seat.occupant is :present(_))
+  has_waited = match @phase {
+    :short_handed(since) => now - since >= refill_wait or @seats.is_empty()
+    :out_of_time => true
+    :full | :over => false
+  }
+
+  has_waited and @seats.all((_, seat) => seat.occupant is :present(_))
+}
+
+// Without this, one offer after another could put the cancellation off for ever.
+pub fn Match.note_failed_offer(edit self, now: MonotonicTime, refill_wait: Duration) {
+  is_held = @seats.any((_, seat) => seat.occupant is :held(until) and now < until)
+  if @phase is :short_handed(since) and now - since >= refill_wait and not is_held {
+    @phase = :out_of_time
+  }
+}
+
+// The players whose grace has ended, and whose seats are yet to be released.
+pub fn Match.expired_names(self, now: MonotonicTime) -> List<Name> {
+  @seats.filter_map((_, seat) => if seat.has_expired(now) { seat.player.name } else { none })
 }
 
 // The newcomers have to fill every empty seat.

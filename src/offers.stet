@@ -2,10 +2,11 @@
 import ./journal { OfferFailure }
 import ./notices { Notice, Refusal, Report }
 import ./players { ClientId, Name, Player }
+import ./tokens { MatchId }
 
 // What a group was picked for. A new match has no number until it's seated, so it goes by the
 // player whom it was formed around.
-pub type Purpose = new_match(around: ClientId)
+pub type Purpose = new_match(around: ClientId) | refill(MatchId)
 
 // Each player's band in `group` is the one that they had when they were picked.
 pub data Offer {
@@ -37,6 +38,8 @@ pub fn Offers.new() -> Offers { Offers {} }
 pub fn Offers.of(self, client: ClientId) -> read Offer? {
   @by_purpose.get(try @by_client.get(client))
 }
+
+pub fn Offers.is_refilling(self, id: MatchId) -> Bool { @by_purpose.has(:refill(id)) }
 
 pub fn Offers.open(
   edit self,
