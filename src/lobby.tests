@@ -20,14 +20,29 @@ data Place {
   dropped_at: MonotonicTime,
 }
 
+// `match_id` is none unless it's for a refill.
+data Invitation {
+  clients: List<ClientId>,
+  match_id: Int?,
+  deadline: MonotonicTime,
+  answered: Set<ClientId> = Set(),
+}
+
 type Referee {
   size: GroupSize,
+  ready_check: Duration = 0s,
   now: MonotonicTime,
   waiting: Map<ClientId, Entrant> = Map(),
   places: List<Place> = [],
   tokens: List<Text> = [],  // every one that was ever issued
   short_since: Map<Int, MonotonicTime> = Map(),
   finished: Set<Int> = Set(),
+  invitations: List<Invitation> = [],
+  given_up: Set<Int> = Set(),         // the matches that may have no more offers
+  withdrawn: Set<ClientId> = Set(),   // since the last tick
+  accepted: List<ClientId> = [],      // those whom this step has to seat
+  due_lines: List<(Int, Text)> = [],  // what this step has to say about open offers
+  due_failures: Int = 0,              // and how many failures it has to log
 }
 
 fn all_fit(group: [Entrant]) -> Bool {
@@ -54,8 +69,87 @@ fn Referee.has_lapsed(self, place: Place) -> Bool {
   place.client is none and @now - place.dropped_at >= grace
 }
 
+fn Referee.stop_waiting(edit self, client: ClientId) {
+  @waiting.retain((other, _) => other != client)
+}
+
+fn Referee.invitation_of(self, client: ClientId) -> Int? {
+  @invitations.find_where(invitation => invitation.clients.has(client))
+}
+
+fn Referee.refill_of(self, id: Int) -> Int? {
+  @invitations.find_where(invitation => invitation.match_id == id)
+}
+
+// The waiting players who could be picked, less any that the lobby has yet to look again for.
+fn Referee.available(self) -> List<Entrant> {
+  @waiting
+    .filter((client, _) => @invitation_of(client) is none and not @withdrawn.has(client))
+    .values()
+}
+
+fn Referee.fail_invitation(edit self, at: Int?, gone: ClientId? = none) {
+  invitation = @invitations.remove(at else return)
+  @due_failures += 1
+  for client in invitation.clients {
+    if gone == client { continue }
+    if @now >= invitation.deadline and not invitation.answered.has(client) {
+      @due_lines.push((Int(client), "missed"))
+      @stop_waiting(client)
+    } else {
+      @due_lines.push((Int(client), "withdrawn"))
+      @withdrawn.add(client)
+    }
+  }
+
+  id = invitation.match_id else return
+  is_held = @seated_in(id).any(place => place.client is none and not @has_lapsed(place))
+  if @now - @short_since[id] >= refill_wait and not is_held { @given_up.add(id) }
+}
+
+// An offer names nobody, so the lobby has to say who is in it with whom. The rest is judged here.
+fn Referee.hear_offers(edit self, lobby: Lobby, report: Report) {
+  offered = report.notices.filter_map(sent => if sent.1 is :offer(_) { sent.0 } else { none })
+  expect offered.all(client => @invitation_of(client) is none)
+  expect Set.of(offered).size == offered.size
+  for client in offered {
+    if @invitation_of(client) is not none { continue }
+    purpose = lobby.offers.by_client[client]
+    clients = lobby.offers.by_purpose[purpose].group.map(member => member.0)
+    expect @ready_check > 0s and clients.all(member => offered.has(member))
+
+    var group = clients.map(member => @waiting[member]), match_id: Int? = none
+    if purpose is :refill(id) {
+      expect @may_refill(id)
+      group.extend(@seated_in(id).map(place => place.entrant))
+      match_id = id
+    }
+
+    expect group.size == @size and all_fit(group)
+    @invitations.push(Invitation { clients, match_id, deadline: @now + @ready_check })
+  }
+}
+
+fn Referee.may_refill(self, id: Int) -> Bool {
+  not @finished.has(id)
+    and not @given_up.has(id)
+    and @refill_of(id) is none
+    and @seated_in(id).any(place => place.client is not none)
+}
+
+fn Referee.expect_what_was_due(edit self, report: Report) {
+  said = report.notices
+    .filter(sent => sent.1 is :ready(_, _) | :offered(_, _) | :missed | :withdrawn)
+    .map(((client, notice)) => (Int(client), protocol.format_notice(notice)))
+  expect said.sorted() == replace(edit @due_lines, []).sorted()
+  expect report.events.count(event => event is :offer_failed(_, _))
+    == replace(edit @due_failures, 0)
+  expect @accepted.is_empty()
+}
+
 fn Referee.vacate(edit self, at: Int) {
   id = @places.remove(at).match_id
+  @fail_invitation(@refill_of(id))
   if not @short_since.has(id) { @short_since[id] = @now }
 }
 
@@ -65,8 +159,10 @@ fn Referee.expect_roster(self, roster: Roster) {
     == seated.map(place => (place.entrant.name, place.client is none)).sorted()
 }
 
-fn Referee.hear(edit self, report: Report) {
+fn Referee.hear(edit self, lobby: Lobby, report: Report) {
   for (client, notice) in report.notices { @hear_notice(client, notice) }
+  @hear_offers(lobby, report)
+  @expect_what_was_due(report)
   for (_, notice) in report.notices {
     if notice is :resumed(roster) | :seated(roster) { @expect_roster(roster) }
     if notice is :matched(roster) | :refilled(roster) {
@@ -77,7 +173,8 @@ fn Referee.hear(edit self, report: Report) {
   }
 
   expect @places.all(place => place.token != "")
-  expect not can_fill([], @waiting.values(), @size)
+  expect not can_fill([], @available(), @size)
+  expect lobby.queue.keys() == @waiting.keys()
 }
 
 fn Referee.hear_notice(edit self, client: ClientId, notice: Notice) {
@@ -87,7 +184,15 @@ fn Referee.hear_notice(edit self, client: ClientId, notice: Notice) {
       @waiting[client].band = band
     }
     :matched(roster) => {
-      entrant = @waiting.swap_remove(client) else panic("a client was seated without waiting")
+      entrant = copy (@waiting.get(client) else panic("a client was seated without waiting"))
+      @stop_waiting(client)
+      if @ready_check > 0s {
+        _ = @accepted.remove(@accepted.find(client) else panic("seated before all were ready"))
+      }
+
+      expect roster.members.any(
+        member => member.player.name == entrant.name and member.player.band == entrant.band
+      )
       expect not @finished.has(roster.match_id)
       @short_since.swap_remove(roster.match_id)
       @places.push(Place { entrant, match_id: roster.match_id, client, dropped_at: @now })
@@ -100,6 +205,7 @@ fn Referee.hear_notice(edit self, client: ClientId, notice: Notice) {
     }
     :cancelled(id) => {
       expect @now - @short_since[id] >= refill_wait and not @finished.has(id)
+      expect @refill_of(id) is none
       expect @seated_in(id).all(place => place.client is not none)
       expect @places.remove(@place_of(client) else panic("not seated")).match_id == id
     }
@@ -116,19 +222,26 @@ fn Referee.expect_nothing_overdue(self) {
   for id, since in @short_since {
     seated = @seated_in(id)
     if @finished.has(id) or seated.all(place => place.client is none) { continue }
-    expect not can_fill(seated.map(place => place.entrant), @waiting.values(), @size)
+    if @refill_of(id) is not none { continue }
+    expect @given_up.has(id)
+      or not can_fill(seated.map(place => place.entrant), @available(), @size)
     expect @now - since < refill_wait or seated.any(place => place.client is none)
   }
 }
 
-// Nobody was put in a new match while a short-handed one could have been refilled.
-fn Referee.expect_refills_came_first(self, earlier_matches: Set<Int>) {
+// Nobody was put in a new match, or offered one, while a short-handed one could have been refilled.
+fn Referee.expect_refills_came_first(self, earlier_matches: Set<Int>, earlier_offers: Size) {
   newly_matched = @places.filter(place => not earlier_matches.has(place.match_id))
-  available = @waiting.values() + newly_matched.map(place => place.entrant)
+  var available = @available() + newly_matched.map(place => place.entrant)
+  for invitation in @invitations[earlier_offers..] {
+    if invitation.match_id is none {
+      available.extend(invitation.clients.map(client => @waiting[client]))
+    }
+  }
+
   for id, _ in @short_since {
-    seated = @seated_in(id)
-    if @finished.has(id) or seated.all(place => place.client is none) { continue }
-    expect not can_fill(seated.map(place => place.entrant), available, @size)
+    if not @may_refill(id) { continue }
+    expect not can_fill(@seated_in(id).map(place => place.entrant), available, @size)
   }
 }
 
@@ -168,10 +281,13 @@ fn Referee.resume(edit self, edit lobby: Lobby, edit report: Report, client: Cli
 
 fn Referee.disconnect(edit self, edit lobby: Lobby, edit report: Report, client: ClientId) {
   lobby.disconnect(edit report, client, @now)
-  @waiting.swap_remove(client)
+  @fail_invitation(@invitation_of(client), gone: client)
+  @stop_waiting(client)
   edit place = @places[@place_of(client) else return]
   place.client = none
   place.dropped_at = @now
+  id = place.match_id
+  if @seated_in(id).all(other => other.client is none) { @fail_invitation(@refill_of(id)) }
 }
 
 fn Referee.leave(edit self, edit lobby: Lobby, edit report: Report, client: ClientId) {
@@ -181,7 +297,8 @@ fn Referee.leave(edit self, edit lobby: Lobby, edit report: Report, client: Clie
   }
 
   lobby.leave(edit report, client, @now)
-  @waiting.swap_remove(client)
+  @fail_invitation(@invitation_of(client), gone: client)
+  @stop_waiting(client)
   @vacate(@place_of(client) else return)
 }
 
@@ -192,7 +309,35 @@ fn Referee.finish(edit self, edit lobby: Lobby, edit report: Report, client: Cli
   }
 
   lobby.finish(edit report, client, @now)
-  @finished.add(@places.remove(at).match_id)
+  id = @places.remove(at).match_id
+  @fail_invitation(@refill_of(id))
+  @finished.add(id)
+}
+
+fn Referee.ask_status(edit self, lobby: Lobby, edit report: Report, client: ClientId) {
+  lobby.tell_status(edit report, client)
+  invitation = @invitations[@invitation_of(client) else return]
+  @due_lines.push((Int(client), "offered {invitation.answered.size} of {invitation.clients.size}"))
+}
+
+fn Referee.answer(edit self, edit lobby: Lobby, client: ClientId) {
+  var report = Report.new()
+  if @invitation_of(client) is some(at) and @now < @invitations[at].deadline {
+    lobby.ready(edit report, client, @now)
+    is_new = @invitations[at].answered.add(client)
+    (count, clients) = (@invitations[at].answered.size, copy @invitations[at].clients)
+    for other in clients {
+      if is_new or other == client {
+        @due_lines.push((Int(other), "ready {count} of {clients.size}"))
+      }
+    }
+
+    if count == clients.size { @accepted = @invitations.remove(at).clients }
+  } else {
+    expect lobby.ready(edit report, client, @now) fails :no_offer
+  }
+
+  @hear(lobby, report)
 }
 
 fn Referee.advance(edit self, edit lobby: Lobby) {
@@ -200,9 +345,15 @@ fn Referee.advance(edit self, edit lobby: Lobby) {
   earlier_matches = Set.of(@places.map(place => place.match_id))
   lobby.advance(edit report, @now)
   while @places.find_where(place => @has_lapsed(place)) is some(at) { @vacate(at) }
-  @hear(report)
+  while @invitations.find_where(invitation => @now >= invitation.deadline) is some(at) {
+    @fail_invitation(at)
+  }
+
+  earlier_offers = @invitations.size
+  @withdrawn.clear()
+  @hear(lobby, report)
   @expect_nothing_overdue()
-  @expect_refills_came_first(earlier_matches)
+  @expect_refills_came_first(earlier_matches, earlier_offers)
 }
 
 fn Referee.take_step(edit self, edit lobby: Lobby, edit rng: random.Rng) {
@@ -214,12 +365,12 @@ fn Referee.take_step(edit self, edit lobby: Lobby, edit rng: random.Rng) {
     10..=11 => @disconnect(edit lobby, edit report, client)
     12 => @leave(edit lobby, edit report, client)
     13 => @finish(edit lobby, edit report, client)
-    14 => lobby.tell_status(edit report, client)
+    14 => @ask_status(lobby, edit report, client)
     15..=16 => @now += 500ms * rng.below(4)  // Deadlines may pass before the lobby next advances.
     else => @advance(edit lobby)
   }
 
-  @hear(report)
+  @hear(lobby, report)
   for other in 0..10 {
     expect lobby.has_joined(ClientId(other)) != @is_free(ClientId(other))
   }
@@ -244,6 +395,25 @@ test "the lobby keeps to the spec through a random history" (seed: u32, size: Gr
   var lobby = small_lobby(size)
   var referee = Referee { size, now: Clock.monotonic() }, rng = random.new(seed)
   for _ in 0..300 { referee.take_step(edit lobby, edit rng) }
+}
+
+test "the lobby keeps to the ready check's rules through a random history" (
+  seed: u32,
+  size: GroupSize,
+  is_long: Bool,
+) {
+  // An offer may be shorter than the grace and the refill wait, or longer than both.
+  ready_check = if is_long { 4s } else { 1s }
+  var lobby = small_lobby(size, ready_check)
+  var referee = Referee { size, ready_check, now: Clock.monotonic() }, rng = random.new(seed)
+  for step in 0..600 {
+    referee.take_step(edit lobby, edit rng)
+
+    // Spells of eager answers fill matches, and slow ones leave offers open for things to happen
+    // to.
+    answer_count = if step % 100 < 40 { 4 } else { rng.below(8) / 7 }
+    for _ in 0..answer_count { referee.answer(edit lobby, ClientId(rng.below(10))) }
+  }
 }
 
 test "of the players whose bands widen at once, the one who has waited longest chooses first" {
