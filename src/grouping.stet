@@ -21,6 +21,11 @@ pub fn complete(core: [Player], candidates: [Player], needed: Size) -> List<Size
   }
 
   if candidates.size < needed { return none }
+
+  // When many offers fail at once, thousands of candidates may fit, and trying each spread for each
+  // of them would stop the lobby for many seconds.
+  if pick_greedily(core, candidates, needed) is some(picks) { return picks }
+
   var ratings = core.map(player => player.rating) + candidates.map(player => player.rating)
   ratings.sort()
   ratings.dedup()
@@ -60,7 +65,7 @@ pub fn complete(core: [Player], candidates: [Player], needed: Size) -> List<Size
 pub fn fits_all(player: Player, core: [Player]) -> Bool {
   claim result == every other in core { within_bands(player, other) }
 
-  core.all(other => (player.rating - other.rating).abs() <= min(player.band, other.band))
+  core.all(other => fits(player, other))
 }
 
 pub spec fn is_group(core: [Player], candidates: [Player], picks: [Size]) -> Bool {
@@ -103,6 +108,25 @@ spec fn enough_cover(
   (every player in core { covers(player, low, high) })
     and candidates.count(player => covers(player, low, high)) >= needed
 }
+
+// Takes each candidate who fits with those taken so far. That can miss a group, but no group has
+// earlier candidates than one that it finds.
+fn pick_greedily(core: [Player], candidates: [Player], needed: Size) -> List<Size>? {
+  claim if result is some(picks) { picks.size == needed and is_group(core, candidates, picks) }
+
+  if not core.all(player => fits_all(player, core)) { return none }
+  var picks = List<Size>()
+  for at, candidate in candidates {
+    if picks.size == needed { break }
+    if fits_all(candidate, core) and picks.all(pick => fits(candidate, candidates[pick])) {
+      picks.push(at)
+    }
+  }
+
+  if picks.size == needed { picks } else { none }
+}
+
+fn fits(a: Player, b: Player) -> Bool { (a.rating - b.rating).abs() <= min(a.band, b.band) }
 
 fn could_be_lowest(core: [Player], candidates: [Player], needed: Size, low: Rating) -> Bool {
   has_enough(core, candidates, needed, player => 0 <= player.rating - low <= player.band)

@@ -478,3 +478,28 @@ test "after a refill has failed too late, done still ends the match, and a drop 
   lobby.advance(edit report, late + grace)
   expect report.events.has(:cancelled(1)) == not is_done
 }
+
+// A search that tried every spread of ratings for each of them would run out of time here.
+test "when a thousand offers fail in one tick, those who answered are offered again in order" {
+  wide = Rules {
+    ..small_lobby(2, 1s).rules,
+    initial_band: 2000,
+    max_band: 2000,
+    max_players: 2000,
+    max_per_address: 2000,
+  }
+
+  var lobby = Lobby.new(wide), report = Report.new()
+  start = Clock.monotonic()
+  for number in 0..2000 {
+    lobby.join(edit report, ClientId(number), "p{number}", number, 0, start)
+  }
+
+  for number in 0..2000 by 2 { lobby.ready(edit report, ClientId(number), start) }
+  lobby.advance(edit report, start + 1s)
+  expect lobby.queue.size == 1000
+  for number in 0..2000 by 4 {
+    expect lobby.offers.of(ClientId(number)) is some(offer)
+      and offer.group.map(member => Int(member.0)).sorted() == [number, number + 2]
+  }
+}

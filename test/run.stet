@@ -1,4 +1,5 @@
-// Fills the built server to its largest size, on real sockets, and has players reconnect.
+// Fills the built server to its largest size, on real sockets, and has players reconnect. Then
+// fills it again with the ready check on.
 import exec
 import io
 import net
@@ -29,6 +30,35 @@ fn expect_refusal(port: net.Port, line: Str, code: Str) {
   if not client.read("error").starts_with(code) { panic("expected {code}") }
 }
 
+// Everyone is in an offer of four, and one in each drops. The rest are offered again, and seated.
+fn check_mass_withdrawal(port: net.Port) {
+  server = clients.start_lobby(port, [
+    "--ready-check=10m",
+    "--size=4",
+    "--band={max_players}",
+    "--max-band={max_players}",
+    "--max-players={max_players}",
+    "--max-per-address={max_players}",
+  ])
+
+  var staying = List<Client>(), dropping = List<Client>()
+  for number in 0..max_players {
+    var client = Client.connect(port)
+    client.send("join p{number} {number}")
+    _ = client.read("queued")
+    if number % 4 == 0 { dropping.push(client) } else { staying.push(client) }
+  }
+
+  dropping.clear()
+  for edit client in staying {
+    for word in ["offer", "withdrawn", "offer"] { _ = client.read(word) }
+    client.send("ready")
+  }
+
+  for edit client in staying { _ = client.skip_to("token") }
+  if exec.stop(server, :term, 10s) is not :exited(0) { panic("the server didn't stop cleanly") }
+}
+
 fn main() {
   port = settings.port("PORT") else panic("PORT isn't set")
   if listener.Options { files_per_connection: 0 }.effective_max_connections() < connections_needed {
@@ -56,4 +86,5 @@ fn main() {
 
   expect_refusal(port, "resume {tokens[0]}", "bad_token")
   if exec.stop(server, :term, 10s) is not :exited(0) { panic("the server didn't stop cleanly") }
+  check_mass_withdrawal(port)
 }
