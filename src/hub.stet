@@ -82,6 +82,8 @@ fn State.make_room(edit self) {
 }
 
 fn State.run(edit self, edit report: Report, client: ClientId, source: u64, command: Command) {
+  claim if (old report).grants() == [] { @lobby.may_send(report) }
+
   match command {
     :join(name, rating) => @lobby.join(edit report, client, name, rating, source, Clock.monotonic())
     :ready => @lobby.ready(edit report, client, Clock.monotonic())

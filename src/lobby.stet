@@ -57,6 +57,86 @@ pub type Lobby {
     keeps_held_seats(old self, self, MonotonicTime.distant_past())
   }
 
+  // An offer's players are all still waiting, and could still be seated as they were picked to be.
+  claim every _, offer in @offers.by_purpose {
+    every member in offer.group {
+      @queue.get(member.0) is some(waiter)
+        and waiter.player.rating == member.1.rating
+        and waiter.player.band >= member.1.band
+    }
+  }
+  claim every purpose, offer in @offers.by_purpose { @has_room_for(purpose, offer.group) }
+  claim if @rules.ready_check == 0s { @offers.by_purpose.is_empty() }
+
+  // With the check on, only `ready` seats anyone from the queue.
+  claim every method except [ready, seat_group, resume] {
+    if @rules.ready_check > 0s { gives_no_seat(old self, self) }
+  }
+
+// The group would exactly fill a new match, or a match whose players they all fit.
+spec fn Lobby.has_room_for(self, purpose: Purpose, group: [(ClientId, Player)]) -> Bool {
+  match purpose {
+    :new_match(_) => group.size == @rules.match_size
+    :refill(id) => @matches.get(id) is some(game)
+      and game.seats.size > 0
+      and game.seats.size + group.size == @rules.match_size
+      and every member in group {
+        every _, seat in game.seats { within_bands(member.1, seat.player) }
+      }
+  }
+}
+
+// The group's players are waiting, just as it describes them, and no offer stands in their way.
+spec fn Lobby.may_seat(self, purpose: Purpose, group: [(ClientId, Player)]) -> Bool {
+  offers.is_sound(purpose, group)
+    and @has_room_for(purpose, group)
+    and not @offers.by_purpose.has(purpose)
+    and every member in group {
+      not @offers.by_client.has(member.0)
+        and @queue.get(member.0) is some(waiter)
+        and waiter.player == member.1
+    }
+}
+
+spec fn gives_no_seat(before: Lobby, after: Lobby) -> Bool {
+  every id, game in after.matches {
+    every serial, _ in game.seats { before.seat_at(id, serial) is not none }
+  }
+}
+
+spec fn keeps_seats(before: Lobby, after: Lobby) -> Bool {
+  (every id: MatchId { after.matches.has(id) == before.matches.has(id) })
+    and after.matches_formed == before.matches_formed
+    and every id, game in after.matches {
+      before.matches.get(id) is some(earlier)
+        and identical(game.seats, earlier.seats)
+        and game.tokens_issued == earlier.tokens_issued
+    }
+}
+
+// Each player who was waiting still is, as they were, unless they've missed an offer's deadline.
+spec fn keeps_waiters(before: Lobby, after: Lobby, now: MonotonicTime, except: ClientId?) -> Bool {
+  every client, waiter in before.queue {
+    except == client or after.queue.get(client) == waiter or before.offers.has_missed(client, now)
+  }
+}
+
+// At the very end of the clock's range, even a new offer has no later time for its deadline.
+spec fn has_no_overdue_offers(lobby: Lobby, now: MonotonicTime) -> Bool {
+  every _, offer in lobby.offers.by_purpose {
+    now < offer.deadline or now == MonotonicTime.distant_future()
+  }
+}
+
+// No match that has an offer is about to lose a held seat.
+spec fn refills_outlast(lobby: Lobby, now: MonotonicTime) -> Bool {
+  every id, game in lobby.matches {
+    if lobby.offers.is_refilling(id) {
+      every _, seat in game.seats { not (seat.occupant is :held(until) and until <= now) }
+    }
+  }
+}
+
 spec fn no_band_narrows(before: Map<ClientId, Waiter>, after: Map<ClientId, Waiter>) -> Bool {
   every client, waiter in after {
     if before.get(client) is some(earlier) { earlier.player.band <= waiter.player.band }
@@ -111,14 +191,18 @@ spec fn has_no_expired_seats(lobby: Lobby, now: MonotonicTime) -> Bool {
   }
 }
 
-// Apart from this client's, each seat and each place in the queue is as it was.
-spec fn leaves_others_alone(client: ClientId, before: Lobby, after: Lobby) -> Bool {
-  (every other, waiter in before.queue { other == client or after.queue.get(other) == waiter })
-    and every id, game in before.matches {
-      every serial, seat in game.seats {
-        seat.occupant == :present(client) or after.seat_at(id, serial) == seat
-      }
+// Apart from this client's, each seat is as it was, and nobody loses their place through them.
+spec fn leaves_others_alone(
+  client: ClientId,
+  before: Lobby,
+  after: Lobby,
+  now: MonotonicTime,
+) -> Bool {
+  keeps_waiters(before, after, now, except: client) and every id, game in before.matches {
+    every serial, seat in game.seats {
+      seat.occupant == :present(client) or after.seat_at(id, serial) == seat
     }
+  }
 }
 
 // The client is connected, and has the seat that this token opens.
@@ -217,6 +301,18 @@ pub fn Lobby.join(
 pub fn Lobby.ready(edit self, edit report: Report, client: ClientId, now: MonotonicTime) {
   claim if (old report).grants() == [] { @may_send(report) }
 
+  // Whoever is seated is in this client's offer, and all the others in it had already answered.
+  claim every id, game in @matches {
+    every serial, seat in game.seats {
+      (old self).seat_at(id, serial) == seat
+        or ((old @offers).of(client) is some(asked)
+          and now < asked.deadline
+          and (every member in asked.group { member.0 == client or asked.answered.has(member.0) })
+          and seat.occupant is :present(seated)
+          and asked.has(seated))
+    }
+  }
+
   purpose = @offers.answer(edit report, client, now)
   if not @offers.by_purpose[purpose].is_accepted() { return }
   offer = @offers.close(purpose) else return
@@ -285,7 +381,7 @@ pub fn Lobby.tell_status(self, edit report: Report, client: ClientId) {
 }
 
 pub fn Lobby.leave(edit self, edit report: Report, client: ClientId, now: MonotonicTime) {
-  claim leaves_others_alone(client, old self, self)
+  claim leaves_others_alone(client, old self, self, now)
   claim report.grants() == (old report).grants()
 
   if not @has_joined(client) { fail Refusal.not_joined }
@@ -297,7 +393,7 @@ pub fn Lobby.leave(edit self, edit report: Report, client: ClientId, now: Monoto
 
 // Leaves a match whose game has ended, so that nobody is seated in the player's place.
 pub fn Lobby.finish(edit self, edit report: Report, client: ClientId, now: MonotonicTime) {
-  claim leaves_others_alone(client, old self, self)
+  claim leaves_others_alone(client, old self, self, now)
   claim report.grants() == (old report).grants()
 
   (id, serial) = @seat_of(client) else fail Refusal.not_seated
@@ -308,7 +404,7 @@ pub fn Lobby.finish(edit self, edit report: Report, client: ClientId, now: Monot
 
 // A seat is held for the grace period, but a place in the queue isn't.
 pub fn Lobby.disconnect(edit self, edit report: Report, client: ClientId, now: MonotonicTime) {
-  claim leaves_others_alone(client, old self, self)
+  claim leaves_others_alone(client, old self, self, now)
   claim report.grants() == (old report).grants()
   claim every id, game in @matches {
     every serial, _ in game.seats { (old self).seat_at(id, serial) is not none }
@@ -346,21 +442,44 @@ pub fn Lobby.advance(edit self, edit report: Report, now: MonotonicTime) {
 
   claim has_no_expired_seats(self, now)
 
+  // No offer outlasts its deadline, and one that fails takes only those who missed it out of the
+  // queue.
+  claim has_no_overdue_offers(self, now)
+  claim if @rules.ready_check > 0s {
+    every client, earlier in old @queue {
+      (old @offers).has_missed(client, now)
+        or (@queue.get(client) is some(waiter) and waiter.joined_at == earlier.joined_at)
+    }
+  }
+
   // Short-handed matches get the first pick of the queue.
   claim before Lobby.try_to_match { Lobby.refill_matches returned _ }
 
   @expire_offers(edit report, now)
+  prove keeps_held_seats(old self, self, now), no_token_revives(old self, self)
   widened = @widen_bands(edit report, now)
   spec with_bands = self
+  prove every id, game in @matches {
+    every serial, seat in game.seats { (old self).seat_at(id, serial) == seat }
+  }
+
+  prove every client, waiter in @queue {
+    (old @queue).get(client) is some(earlier) and is_widened(earlier, waiter.player, @rules, now)
+  }
+
   @release_expired_seats(edit report, now)
   prove keeps_held_seats(old self, self, now), no_token_revives(old self, self)
   prove seats_only_waiters(with_bands, self), has_no_expired_seats(self, now)
   prove every client, waiter in @queue { with_bands.queue.get(client) == waiter }
   @refill_matches(edit report, now)
+  prove if @rules.ready_check > 0s { gives_no_seat(old self, self) }
+  prove every id, _ in @matches { (old @matches).has(id) }
   prove keeps_held_seats(old self, self, now), no_token_revives(old self, self)
   prove seats_only_waiters(with_bands, self), has_no_expired_seats(self, now)
   prove every client, waiter in @queue { with_bands.queue.get(client) == waiter }
   @cancel_matches(edit report, now)
+  prove if @rules.ready_check > 0s { gives_no_seat(old self, self) }
+  prove every id, _ in @matches { (old @matches).has(id) }
   prove keeps_held_seats(old self, self, now), no_token_revives(old self, self)
   prove seats_only_waiters(with_bands, self), has_no_expired_seats(self, now)
   prove every client, waiter in @queue { with_bands.queue.get(client) == waiter }
@@ -370,11 +489,35 @@ pub fn Lobby.advance(edit self, edit report: Report, now: MonotonicTime) {
   choosers = @offers.take_withdrawn().union(Set.of(widened))
   @form_matches(edit report, @queue.keys().filter(client => choosers.has(client)), now)
   prove seats_only_waiters(with_bands, self)
+  prove if @rules.ready_check > 0s { gives_no_seat(old self, self) }
+  prove no_token_revives(old self, self)
 }
 
 // Fails each offer whose time has run out, or whose match is about to lose a held seat.
 fn Lobby.expire_offers(edit self, edit report: Report, now: MonotonicTime) {
-  for purpose in @offers.by_purpose.keys() {
+  claim has_no_overdue_offers(self, now) and refills_outlast(self, now)
+  claim keeps_seats(old self, self) and keeps_waiters(old self, self, now, except: none)
+  claim report.grants() == (old report).grants()
+
+  purposes = @offers.by_purpose.keys()
+  for at, purpose in purposes {
+    invariant @rules == old @rules and report.grants() == (old report).grants()
+    invariant keeps_seats(old self, self) and keeps_waiters(old self, self, now, except: none)
+    invariant every other, waiter in @queue { (old @queue).get(other) == waiter }
+    invariant every other, offer in @offers.by_purpose {
+      identical((old @offers).by_purpose.get(other), offer)
+    }
+
+    invariant every later in at..purposes.size { @offers.by_purpose.has(purposes[later]) }
+    invariant every done in purposes[..at] {
+      if @offers.by_purpose.get(done) is some(offer) {
+        now < offer.deadline
+          and if done is :refill(id) and @matches.get(id) is some(game) {
+            every _, seat in game.seats { not (seat.occupant is :held(until) and until <= now) }
+          }
+      }
+    }
+
     if @offers.by_purpose[purpose].is_overdue(now) {
       @fail_offer(edit report, purpose, Cause { why: :missed }, now)
     } else if purpose is :refill(id) {
@@ -387,7 +530,9 @@ fn Lobby.expire_offers(edit self, edit report: Report, now: MonotonicTime) {
 }
 
 fn Lobby.release_expired_seats(edit self, edit report: Report, now: MonotonicTime) {
+  proved require refills_outlast(self, now)
   claim has_no_expired_seats(self, now)
+  claim identical(@offers, old @offers) and identical(@queue, old @queue)
   claim report.grants() == (old report).grants()
   claim keeps_held_seats(old self, self, now)
 
@@ -396,8 +541,16 @@ fn Lobby.release_expired_seats(edit self, edit report: Report, now: MonotonicTim
 
 fn Lobby.refill_matches(edit self, edit report: Report, now: MonotonicTime) {
   claim if (old self).has_filled(old report) { @has_filled(report) }
+  claim if has_no_overdue_offers(old self, now) { has_no_overdue_offers(self, now) }
+  claim if @rules.ready_check > 0s { identical(@queue, old @queue) }
+  claim every id, _ in @matches { (old @matches).has(id) }
 
   for id in @matches.keys() {
+    invariant if @rules.ready_check > 0s {
+      identical(@queue, old @queue) and identical(@matches, old @matches)
+    }
+
+    invariant if has_no_overdue_offers(old self, now) { has_no_overdue_offers(self, now) }
     invariant seats_only_waiters(old self, self)
     invariant every other, waiter in @queue { (old @queue).get(other) == waiter }
     invariant no_token_revives(old self, self)
@@ -411,6 +564,8 @@ fn Lobby.refill_matches(edit self, edit report: Report, now: MonotonicTime) {
 
 fn Lobby.cancel_matches(edit self, edit report: Report, now: MonotonicTime) {
   claim report.grants() == (old report).grants()
+  claim identical(@offers, old @offers) and identical(@queue, old @queue)
+  claim every id, _ in @matches { (old @matches).has(id) }
   claim every id, game in old @matches {
     if game.is_full() and not game.seats.is_empty() { identical(@matches.get(id), game) }
   }
@@ -432,8 +587,15 @@ fn Lobby.cancel_matches(edit self, edit report: Report, now: MonotonicTime) {
 
 fn Lobby.form_matches(edit self, edit report: Report, clients: [ClientId], now: MonotonicTime) {
   claim if (old self).may_send(old report) { @may_send(report) }
+  claim if has_no_overdue_offers(old self, now) { has_no_overdue_offers(self, now) }
+  claim if @rules.ready_check > 0s { identical(@queue, old @queue) }
 
   for client in clients {
+    invariant if @rules.ready_check > 0s {
+      identical(@queue, old @queue) and identical(@matches, old @matches)
+    }
+
+    invariant if has_no_overdue_offers(old self, now) { has_no_overdue_offers(self, now) }
     invariant seats_only_waiters(old self, self)
     invariant every other, waiter in @queue { (old @queue).get(other) == waiter }
     invariant no_token_revives(old self, self)
@@ -476,6 +638,10 @@ fn Lobby.widen_bands(edit self, edit report: Report, now: MonotonicTime) -> List
 fn Lobby.try_to_match(edit self, edit report: Report, client: ClientId, now: MonotonicTime) {
   claim if (old self).may_send(old report) { @may_send(report) }
   claim every id, game in old @matches { identical(@matches.get(id), game) }
+  claim if has_no_overdue_offers(old self, now) { has_no_overdue_offers(self, now) }
+  claim if @rules.ready_check > 0s {
+    identical(@queue, old @queue) and identical(@matches, old @matches)
+  }
 
   waiter = @queue.get(client) else return
   if @offers.by_client.has(client) { return }
@@ -491,6 +657,22 @@ fn Lobby.offer_or_seat(
   group: [(ClientId, Player)],
   now: MonotonicTime,
 ) {
+  proved require @may_seat(purpose, group)
+  claim if (old self).may_send(old report) { @may_send(report) }
+  claim if (old self).has_filled(old report) { @has_filled(report) }
+  claim every id, game in old @matches {
+    purpose == :refill(id) or identical(@matches.get(id), game)
+  }
+
+  claim if purpose is :refill(_) {
+    every id, _ in @matches { (old @matches).has(id) }
+  }
+
+  claim if has_no_overdue_offers(old self, now) { has_no_overdue_offers(self, now) }
+  claim if @rules.ready_check > 0s {
+    identical(@queue, old @queue) and identical(@matches, old @matches)
+  }
+
   if @rules.ready_check == 0s {
     @seat_group(edit report, purpose, group)
   } else {
@@ -499,6 +681,25 @@ fn Lobby.offer_or_seat(
 }
 
 fn Lobby.seat_group(edit self, edit report: Report, purpose: Purpose, group: [(ClientId, Player)]) {
+  proved require @may_seat(purpose, group)
+  claim if (old self).may_send(old report) { @may_send(report) }
+  claim if (old self).has_filled(old report) { @has_filled(report) }
+  claim every id, game in old @matches {
+    purpose == :refill(id) or identical(@matches.get(id), game)
+  }
+
+  claim if purpose is :refill(_) {
+    every id, _ in @matches { (old @matches).has(id) }
+  }
+
+  claim identical(@offers, old @offers)
+  claim every id, game in @matches {
+    every serial, seat in game.seats {
+      (old self).seat_at(id, serial) == seat
+        or (seat.occupant is :present(client) and group.has((client, seat.player)))
+    }
+  }
+
   @dequeue(group.map(member => member.0))
   match purpose {
     :new_match(_) => {
@@ -521,6 +722,10 @@ fn Lobby.try_to_refill(edit self, edit report: Report, id: MatchId, now: Monoton
   claim if (old self).has_filled(old report) { @has_filled(report) }
 
   claim every other, _ in @matches { (old @matches).has(other) }
+  claim if has_no_overdue_offers(old self, now) { has_no_overdue_offers(self, now) }
+  claim if @rules.ready_check > 0s {
+    identical(@queue, old @queue) and identical(@matches, old @matches)
+  }
 
   game = @matches.get(id) else return
   if not game.wants_refill() or @offers.is_refilling(id) { return }
@@ -539,7 +744,7 @@ fn Lobby.pick_waiters(
   claim if result is some(group) {
     group.size == needed
       and matches.are_distinct(group)
-      and (every a in group { except != a.0 })
+      and (every a in group { except != a.0 and not @offers.by_client.has(a.0) })
       and (every a in group { @queue.get(a.0) is some(waiter) and waiter.player == a.1 })
       and (every a in group {
         every b in group { within_bands(a.1, b.1) }
@@ -556,6 +761,7 @@ fn Lobby.pick_waiters(
     }
 
     invariant every at in 0..clients.size { except != clients[at] and not _rest.has(clients[at]) }
+    invariant every at in 0..clients.size { not @offers.by_client.has(clients[at]) }
     invariant every i in 0..clients.size {
       every j in 0..i { clients[j] != clients[i] }
     }
@@ -615,6 +821,9 @@ fn Lobby.quit_queue(
   why: OfferFailure,
   now: MonotonicTime,
 ) {
+  claim keeps_seats(old self, self) and keeps_waiters(old self, self, now, except: client)
+  claim report.grants() == (old report).grants()
+
   if @offers.by_client.get(client) is some(purpose) {
     cause = Cause { why, who: [@queue[client].player.name], gone: client }
     @fail_offer(edit report, purpose, cause, now)
@@ -632,6 +841,12 @@ fn Lobby.fail_refill(
   why: OfferFailure,
   now: MonotonicTime,
 ) {
+  proved require @seat_at(id, serial) is not none
+  claim not @offers.is_refilling(id) and @seat_at(id, serial) == (old self).seat_at(id, serial)
+  claim @matches.has(id)
+  claim keeps_seats(old self, self) and keeps_waiters(old self, self, now, except: none)
+  claim report.grants() == (old report).grants()
+
   if not @offers.is_refilling(id) { return }
   cause = Cause { why, who: [@matches[id].seats[serial].player.name] }
   @fail_offer(edit report, :refill(id), cause, now)
@@ -644,6 +859,11 @@ fn Lobby.fail_offer(
   cause: Cause,
   now: MonotonicTime,
 ) {
+  proved require @offers.by_purpose.has(purpose)
+  claim offers.closes_only(purpose, old @offers, @offers)
+  claim keeps_seats(old self, self) and keeps_waiters(old self, self, now, except: none)
+  claim report.grants() == (old report).grants()
+
   missed = @offers.withdraw(edit report, purpose, cause, now)
   if not missed.is_empty() { @dequeue(missed) }
   if purpose is :refill(id) { @matches[id].note_failed_offer(now, @rules.refill_wait) }
@@ -651,5 +871,7 @@ fn Lobby.fail_offer(
 
 // Unlike swap_remove, this keeps the others in their order.
 fn Lobby.dequeue(edit self, clients: [ClientId]) {
+  proved require every client in clients { not @offers.by_client.has(client) }
+
   @queue.retain((client, _) => not clients.has(client))
 }

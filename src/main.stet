@@ -10,6 +10,7 @@ import server/listener
 import ./capacity
 import ./hub { Hub }
 import ./lobby
+import ./offers
 import ./outboxes
 import ./players { Band }
 import ./protocol
@@ -23,8 +24,12 @@ claim never uses protocol.format_notice except [outboxes.Outboxes.open, outboxes
 claim never uses outboxes.Outboxes.take_output except [hub.State.take_output]
 claim never uses Hub.take_output except [talk.handle_connection]
 
-// Starting either afresh would get around the claims on its methods.
+// Nothing but a player's own `ready` answers an offer.
+claim never uses offers.Offers.answer except [lobby.Lobby.ready]
+
+// Starting any of these afresh would get around the claims on its methods.
 claim never uses lobby.Lobby.new except [hub.new]
+claim never uses offers.Offers.new except [lobby.Lobby.new]
 claim never uses outboxes.Outboxes.new except [hub.new]
 
 // A game lobby that matches players by rating.

@@ -52,6 +52,12 @@ pub spec fn follows(before: Match, after: Match) -> Bool {
     }
 }
 
+pub spec fn loses_only(serial: Serial, before: Match, after: Match) -> Bool {
+  after.seats.size < before.seats.size and not after.seats.has(serial) and every other: Serial {
+    other == serial or after.seats.get(other) == before.seats.get(other)
+  }
+}
+
 // The token opens a seat of this match, and its addressee is the client who is in that seat.
 pub spec fn Match.honors(self, grant: Grant) -> Bool {
   grant.match_id == @id
@@ -220,6 +226,10 @@ pub fn Match.resume(
 pub fn Match.release_expired(edit self, edit report: Report, now: MonotonicTime) {
   claim report.grants() == (old report).grants()
   claim @seats.size <= old @seats.size
+  claim if (every _, seat in old @seats { not seat.has_expired(now) }) {
+    @seats.size == old @seats.size
+  }
+
   claim every serial, seat in old @seats {
     if seat.occupant is :held(until) and until <= now {
       not @seats.has(serial)
@@ -234,11 +244,17 @@ pub fn Match.release_expired(edit self, edit report: Report, now: MonotonicTime)
 }
 
 pub fn Match.release(edit self, edit report: Report, serial: Serial, now: MonotonicTime) {
+  claim report.grants() == (old report).grants()
+  claim loses_only(serial, old self, self)
+
   seat = @seats.swap_remove(serial) else panic("only a seat of this match is released")
   @announce_release(edit report, seat.player.name, now)
 }
 
 pub fn Match.finish(edit self, edit report: Report, serial: Serial) {
+  claim report.grants() == (old report).grants()
+  claim loses_only(serial, old self, self)
+
   seat = @seats.swap_remove(serial) else panic("only a seat of this match finishes")
   report.log(:finished(@id, seat.player.name))
   @tell_all(edit report, :finished(seat.player.name))
