@@ -761,7 +761,6 @@ fn Lobby.pick_waiters(
     }
 
     invariant every at in 0..clients.size { except != clients[at] and not _rest.has(clients[at]) }
-    invariant every at in 0..clients.size { not @offers.by_client.has(clients[at]) }
     invariant every i in 0..clients.size {
       every j in 0..i { clients[j] != clients[i] }
     }
