@@ -300,6 +300,7 @@ pub fn Lobby.join(
 // Answers the client's offer. The last answer seats everyone in it.
 pub fn Lobby.ready(edit self, edit report: Report, client: ClientId, now: MonotonicTime) {
   claim if (old report).grants() == [] { @may_send(report) }
+  claim succeeds == ((old @offers).of(client) is some(offered) and now < offered.deadline)
 
   // Whoever is seated is in this client's offer, and all the others in it had already answered.
   claim every id, game in @matches {
