@@ -22,6 +22,33 @@ Stop ann's `nc`, start it again within 30 seconds, and present the token that yo
 
 Tokens travel in plain text, so put a TLS proxy in front of a lobby on the Internet. All players then share the proxy's address, so raise `--max-per-address`.
 
+## The ready check
+
+With `--ready-check 10s`, players are asked before they're seated, so that nobody is matched with someone who has walked away. Here bob joins with `join bob 1520`, and doesn't answer. Then cat joins, and does:
+
+    > join ann 1500
+    queued ann 1500 band 50
+    offer 10s
+    > ready
+    ready 1 of 2
+    band 100
+    band 150
+    withdrawn
+    offer 10s
+    > ready
+    ready 1 of 2
+    ready 2 of 2
+    matched 1 ann:1500 cat:1510
+    token 1-1-6f1c0b9e52d7483aa0c4e8d19b37f265
+
+An offer names nobody. Its players keep their places in the queue, and their bands go on widening, but they aren't picked for another. Once all have sent `ready`, they're seated. An answer at the deadline is too late, and none carries over to another offer.
+
+When time runs out, those who haven't answered get `missed`, and have to join again. An offer also fails at once if one of its players leaves or drops. Either way the rest get `withdrawn`, and the lobby looks again for them at its next tick, within a tenth of a second.
+
+In a refill only the newcomers are asked, and `resume` needs no `ready`. A match has one offer at a time, which is withdrawn if the match loses another seat, is ended by `done`, or has all its players away. The match isn't cancelled while its offer is open. But if that fails after `--refill-wait` has run out, and no seat is held, it's cancelled without another.
+
+Each failed offer is logged, as in `offer failed reason="missed" by="bob"`. The other reasons are `left`, `dropped`, `seat_released`, `match_finished` and `all_away`.
+
 ## Options
 
 | Option | Default | |
@@ -33,6 +60,7 @@ Tokens travel in plain text, so put a TLS proxy in front of a lobby on the Inter
 | `--max-band` | 400 | The ceiling on a band |
 | `--grace` | 30s | How long a dropped player's seat is held |
 | `--refill-wait` | 15s | How long a match waits for replacements before it's cancelled |
+| `--ready-check` | 0s | How long players have to answer an offer. At `0s` they're seated without being asked |
 | `--max-players` | 5000 | Players who are waiting or seated, counting held seats, up to 10000 |
 | `--max-per-address` | 500 | How many of those may join from one address |
 
@@ -43,14 +71,18 @@ Players may have three quarters of the connections that the machine allows, so t
 | A client sends | To |
 |-|-|
 | `join NAME RATING` | Join the queue. A name is 1 to 20 letters, digits, `_` or `-`, and a rating is from 0 to 100000 |
+| `ready` | Accept your offer. Without an open one, it gets `error no_offer` |
 | `resume TOKEN` | Take a seat back, and get a new token for it |
-| `status` | Get `idle`, `queued …` or `seated …` |
+| `status` | Get `idle`, `queued …`, `offered …` or `seated …` |
 | `leave` | Leave the queue, or give up a seat for someone else to fill |
 | `done` | Leave a match whose game is over, so that it isn't refilled |
 
 | The lobby sends | Meaning |
 |-|-|
 | `queued NAME RATING band N`, `band N` | You're waiting, and your band has widened |
+| `offer TIME` | Send `ready` within that time to be seated |
+| `ready K of N`, `offered K of N` | K of the N players in your offer have answered. The first is sent to all at each new answer, or to one who repeats theirs, and the second answers `status` |
+| `missed`, `withdrawn` | Your offer has failed, and you're out of the queue, or still in your place |
 | `matched ID ROSTER`, `resumed ID ROSTER` | You have a seat, and `token TOKEN` comes next |
 | `seated ID ROSTER` | Your match, in answer to `status` |
 | `dropped NAME held TIME`, `returned NAME` | Another player's seat is held, and they're back |
@@ -69,11 +101,15 @@ These are proved of the lobby's state, for any order of commands, drops and tick
 - Only a player who is waiting gets a new seat, and it's with their own rating and current band. A connection has one place at most, in the queue or in a match.
 - A drop holds the seat for the whole grace period. Until that ends, nothing but a `resume` with its token changes or removes it, and the first tick after that releases it.
 - A token is accepted exactly when it matches its seat's, its grace hasn't ended, and the connection hasn't already joined. It restores that seat, touches no other, and never works again.
-- A player's `leave`, `done` or drop doesn't itself change anyone else's seat, or take them out of the queue.
+- A player's `leave`, `done` or drop doesn't itself change anyone else's seat, or take them out of the queue, unless they had already missed an offer's deadline.
 - A band never narrows while its player waits, and never exceeds the ceiling.
 - When the lobby closes a connection to make room for a new one, it's never that of a player who is waiting or seated.
 - When the search is asked for players to complete a group, it finds some if any of those that it's given would do.
 - In a tick, refills are tried before any new match.
+- With the ready check on, a player gets a seat from the queue only when everyone in their offer has answered it before its deadline. A `ready` is accepted exactly when its sender has an offer whose deadline hasn't come. It counts for that player and that offer alone.
+- A player is in one offer at most, and a match has one at most. No offer is open after a tick at or past its deadline.
+- When an offer fails, everyone who hadn't missed its deadline is still waiting, with their band and the time that they joined, unless they left or dropped themselves.
+- An open offer always has just enough players to fill its match, which still exists if it's a refill.
 
 Those proofs stop at the lobby's edge. That it's given the right options, the right time and each command as it was typed is only tested.
 
@@ -87,8 +123,10 @@ The compiler also keeps a token's secret sealed in one module, lets it become te
 These are only tested:
 - Neither the log nor any line but a token's own depends on a secret. One test plays each of its histories twice with different secrets, and compares all that's sent and logged.
 - Each player who is seated is sent a token, and its text reads back as the same token.
-- A valid `join` is accepted, and a player who stays connected keeps their place until they leave or their match is cancelled.
+- A valid `join` is accepted, and a player who stays connected keeps their place until they leave, miss an offer or their match is cancelled.
 - The search is run whenever a group could form, on everyone who could be in it, and the longest waits are favored.
+- That an offer lasts `--ready-check`, that the last answer seats everyone, and that a failed offer leaves the queue in order, removes those who missed it, and is followed by another search.
+- What an offer sends and logs, and that a refill is withdrawn when all its match's players are away.
 - How much and how often a band widens, that ticks come on time, and when a match is refilled or cancelled.
 - Reading and writing lines, noticing a drop, the quotas, that names are unique, slow clients, and how fast a connection can add to the log.
 - That addresses are told apart, and that a player who comes back gets through a crowd. Those are tested on real sockets.
