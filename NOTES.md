@@ -1,7 +1,7 @@
 # Notes
 
 ## Open questions about the spec
-- **Should a player who keeps failing offers be held back?** Here they may join again at once, so one who never answers can keep the same partner waiting for one `--ready-check` after another. The log names them each time. The alternative is a wait before they're offered again.
+- **Is it right to hide tokens in a refused command's `line`?** The ticket asks for what the client sent, but rule 5 keeps tokens out of the log, and a refused `resume` may hold one that still works. Rule 5 wins, so the log has `line="resume 1-1-********************************"`. It goes by shape, since the lobby doesn't remember spent tokens and can't recognize damaged ones. So a number of 24 digits or more is hidden too, and a token that a client has encoded some other way, or cut into many pieces, isn't.
 
 ## Rules that must always hold
 1. I'm never matched with someone who is outside my band, or whose band I'm outside.
@@ -14,6 +14,8 @@
 8. With the ready check on, I get a seat from the queue only if everyone in my offer, me included, answered that offer in time.
 9. An offer that fails through someone else costs me neither my place in the queue nor my band.
 10. I'm in one offer at most, and it ends by the first tick after its deadline.
+11. Each refused command adds exactly one line to the log, whatever bytes it holds.
+12. A refused command changes nobody's place, offer or seat.
 
 ## Other rules
 - A match forms, or is offered, as soon as a player joins or a band widens. Widening, releasing, refilling, cancelling and timing out offers happen in a tick, ten times a second. But a token or a `ready` is judged at the moment that it arrives.
@@ -30,6 +32,7 @@
 - One player's `done` ends a match, after which it's neither refilled nor cancelled. The others keep their seats, and count toward `--max-players`, until they go too. A match's length has no limit.
 - An offer that fails after its deadline has timed out, even if someone leaves or drops before the tick. Those who hadn't answered get `missed`.
 - The tick that times an offer out also looks again for the rest, and cancels a match that has run out of time.
+- A player who keeps failing offers may join again at once, since they could dodge any wait under a new name.
 - A `ready` counts for the offer that its sender is in when it arrives.
 - A match whose `--refill-wait` has run out is still offered a refill, until an offer fails after that time with no seat held. It then gets no other, even if a drop before the next tick puts its cancellation off.
 - The players of a cancelled match stay connected, and have to join again.
@@ -42,5 +45,6 @@
 - When seven eighths of the connections that the machine allows are open, each new one closes the oldest that isn't waiting or seated, with `bye full`. If a great many arrive at once, some are turned away until those have closed. That spends no token, so a client should try again.
 - An address may connect as often as it likes, since all players may share a proxy's. One that keeps reconnecting can add a line to the log each time, and in a crowded lobby can have others closed before they've typed a command.
 - Any connection is closed if it sends a line of over 256 bytes, stalls for a minute in the middle of one, or falls far behind in reading. That counts as a drop.
-- After a command that's logged, such as a bad token or one that forms or leaves a match or leaves an offer, the lobby answers and then waits 50 ms before it reads or sends anything more on that connection.
+- In a refused command's `line`, the digits of whatever looks like a token's secret are shown as `*`. That's each run of five or more hex digits, if the line's runs have 24 digits in all, or if it follows a token's two numbers, as in `1-1-`. A byte that isn't printable doesn't end a run.
+- After a command that's logged, such as one that's refused, or that forms or leaves a match or leaves an offer, the lobby answers and then waits 50 ms before it reads or sends anything more on that connection.
 - A restart forgets every match and token.
