@@ -6,6 +6,7 @@ import ./notices { Report }
 import ./outboxes { Outbox, Outboxes }
 import ./players { ClientId }
 import ./protocol { Command }
+import ./redaction
 import ./rules { Rules }
 
 const tick_interval = 100ms
@@ -46,7 +47,7 @@ pub fn State.receive(edit self, client: ClientId, source: u64, line: [u8]) -> ig
     if protocol.parse_command(line) is some(command) { @run(edit report, client, source, command) }
   } catch refusal {
     report.tell(client, :refused(refusal))
-    if refusal is :bad_token { report.log(:token_refused) }
+    report.log(:refused(refusal, @lobby.name_of(client), redaction.redact(line)))
   }
 
   @deliver(report)

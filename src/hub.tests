@@ -1,5 +1,6 @@
 import random
 import system { FakeLog }
+import ./notices { Refusal }
 
 with Log = FakeLog {}
 
@@ -175,4 +176,39 @@ fn random_line(edit rng: random.Rng, token: Str) -> Text {
 // The two runs differ only in the secrets that they draw.
 test "no line but a token's own depends on a secret, and nor does the log" (seed: u32) {
   expect play_without_secrets(seed) == play_without_secrets(seed)
+}
+
+// A line that's refused with this code, for a client who hasn't joined a lobby where ann waits.
+table line_refused_as(refusal: Refusal) -> Str {
+  :bad_command                                => "help"
+  :bad_name                                   => "join a:b 900"
+  :bad_rating                                 => "join bob -1"
+  :bad_token                                  => "resume x"
+  :name_taken or :lobby_full or :address_full => "join ann 900"
+  :already_joined                             => "join ann 900"
+  :not_joined                                 => "leave"
+  :not_seated                                 => "done"
+  :no_offer                                   => "ready"
+}
+
+test "each code is logged as it's answered, and is followed by a pause" {
+  refusal = each(Refusal.all)
+  var state = new(Rules { ..usual, max_players: 3 }, uncrowded)
+  (ann, _) = state.arrive("join ann 1500")
+  if refusal is :lobby_full | :address_full { _ = state.arrive("join cat 3000") }
+  if refusal is :lobby_full { _ = state.arrive("join dan 5000", source: 1) }
+  client = if refusal is :already_joined { ann } else { state.connect() }
+  _ = state.take_output(client)
+
+  line = line_refused_as(refusal)
+  expect state.receive(client, 0, line)
+  expect state.take_output(client).0.text.starts_with("error {refusal.name} ")
+  player = if client == ann { " player=\"ann\"" } else { "" }
+  expect Log.lines == ["warn: command refused code=\"{refusal.name}\"{player} line=\"{line}\""]
+}
+
+test "a refusal is one printable line in the log, whatever its bytes" (bytes: List<u8>) {
+  var state = new(usual, uncrowded)
+  state.receive(state.connect(), 0, concat(["x", bytes.first_items(255)]))
+  expect Log.lines.size == 1 and Log.lines[0].bytes.all(byte => 32 <= byte <= 126)
 }

@@ -1,6 +1,9 @@
-// Writes the log. An Event has no room for a token, or for any text but a player's name.
+// Writes the log. An Event has no room for a token, since its only texts are names and redacted
+// lines.
 import logging
+import ./notices { Refusal }
 import ./players { Name, Player }
+import ./redaction { Redacted }
 import ./tokens { MatchId }
 
 pub type OfferFailure = missed | left | dropped | seat_released | match_finished | all_away
@@ -14,7 +17,7 @@ pub type Event =
   | released(MatchId, Name)
   | finished(MatchId, Name)
   | offer_failed(why: OfferFailure, who: List<Name>)
-  | token_refused
+  | refused(why: Refusal, who: Name?, line: Redacted)
 
 pub fn record(event: Event) {
   match event {
@@ -26,7 +29,7 @@ pub fn record(event: Event) {
     :released(id, name) => log_player("seat released", id, name)
     :finished(id, name) => log_player("player finished", id, name)
     :offer_failed(why, who) => log_failed_offer(why, who)
-    :token_refused => logging.warn("token refused")
+    :refused(why, who, line) => log_refusal(why, who, line)
   }
 }
 
@@ -42,4 +45,11 @@ fn log_player(message: LogLine, id: MatchId, name: Name) {
 fn log_failed_offer(why: OfferFailure, who: [Name]) {
   names = who.map(name => "{name}").sorted().join(" ")
   logging.info("offer failed", [("reason", "{why.name}"), ("by", "{names}")])
+}
+
+fn log_refusal(why: Refusal, who: Name?, line: Redacted) {
+  var fields: List<(LogLine, LogLine)> = [("code", "{why.name}")]
+  if who is some(name) { fields.push(("player", "{name}")) }
+  fields.push(("line", "{line.text}"))
+  logging.warn("command refused", fields)
 }

@@ -236,6 +236,13 @@ pub fn Lobby.has_joined(self, client: ClientId) -> Bool {
   @queue.has(client) or @seat_of(client) is not none
 }
 
+// The name under which this client is waiting, offered or seated.
+pub fn Lobby.name_of(self, client: ClientId) -> Name? {
+  if @queue.get(client) is some(waiter) { return waiter.player.name }
+  (id, serial) = try @seat_of(client)
+  @matches[id].seats[serial].player.name
+}
+
 pub fn Lobby.joined_clients(self) -> Set<ClientId> {
   claim every client: ClientId {
     result.has(client)

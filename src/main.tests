@@ -30,6 +30,9 @@ fn cut_token(reply: Str) -> (Text, Text) {
   (before, (token else panic("no token in {reply}")).trim())
 }
 
+// A token as the log shows it.
+fn hidden(token: Str) -> Text { "{token.cut_last('-').0}-{"*".repeat(32)}" }
+
 // Puts ann and bob in a match of two, on connections "a" and "b", and returns their tokens.
 fn match_ann_and_bob() -> (Text, Text) {
   _ = send("a", "join ann 1500\n")
@@ -506,7 +509,7 @@ test "matches, drops and reconnects are logged" with scenarios {
       `info: match formed match=1 players="ann:1500 bob:1520"`,
       `info: player dropped match=1 player="ann"`,
       `info: player reconnected match=1 player="ann"`,
-      `warn: token refused`,
+      "warn: command refused code=\"bad_token\" line=\"resume {hidden(token)}\"",
       `info: seat released match=1 player="ann"`,
       `info: match refilled match=1 players="bob:1520 cat:1500"`,
       `info: seat released match=1 player="bob"`,
@@ -855,5 +858,125 @@ test "a refill outlasts one player's drop, but not the end of their grace" with 
     wait(1s)
     expect hear("dan") == "withdrawn\n"
     expect since.was_logged(`offer failed reason="seat_released" by="bob"`)
+  })
+}
+
+test "a refused command is logged, and one that's accepted isn't" with scenarios {
+  with_lobby([], () => {
+    since = checkpoint()
+    expect is_error(send("a", "join ann 1500.5\n"), "bad_rating")
+    expect send("a", "join ann 1500\n") == "queued ann 1500 band 50\n"
+    expect since.log_lines() == [`warn: command refused code="bad_rating" line="join ann 1500.5"`]
+  })
+}
+
+test "a waiting player's refused line is logged with their name and its spaces" with scenarios {
+  with_lobby([], () => {
+    since = checkpoint()
+    _ = send("a", "join ann 1500\n")
+    expect is_error(send("a", "join  ann 1600\r\n"), "already_joined")
+    expect send("a", "status\n") == "queued ann 1500 band 50\n"
+    expect since.log_lines()
+      == [`warn: command refused code="already_joined" player="ann" line="join  ann 1600"`]
+  })
+}
+
+test "a name that's refused isn't logged as the player" with scenarios {
+  with_lobby([], () => {
+    since = checkpoint()
+    _ = send("a", "join ann 1500\n")
+    expect is_error(send("b", "join ANN 1500\n"), "name_taken")
+    expect since.log_lines() == [`warn: command refused code="name_taken" line="join ANN 1500"`]
+  })
+}
+
+test "a refusal that closes the connection is logged, and no line after it" with scenarios {
+  with_lobby([], () => {
+    since = checkpoint()
+    _ = receive("a")
+    reply = write_bytes("a", each("help\n", "help\nleave\n"), 200ms)
+    expect is_error(reply.bytes().utf8_lossy(), "bad_command") and reply.is_closed()
+    expect since.log_lines() == [`warn: command refused code="bad_command" line="help"`]
+  })
+}
+
+test "a seated player's unprintable bytes are logged as question marks" with scenarios {
+  with_lobby([], () => {
+    _ = match_ann_and_bob()
+    since = checkpoint()
+    reply = write_bytes("b", concat(["sta", [0x1b], "tus", [0xff], "\n"]), 200ms)
+    expect is_error(reply.bytes().utf8_lossy(), "bad_command")
+    expect send("b", "status\n") == "seated 1 ann:1500 bob:1520\n"
+    expect receive("a") == ""
+    expect since.log_lines()
+      == [`warn: command refused code="bad_command" player="bob" line="sta?tus?"`]
+  })
+}
+
+test "an offered player is named in a refusal, until they leave" with scenarios {
+  with_ready_check([], () => {
+    since = checkpoint()
+    for name in ["ann", "bob"] { _ = say(name, "join {name} 1500\n") }
+    _ = say("ann", "done\n")
+    _ = say("bob", "leave\nleave\n")
+    expect since.log_lines() == [
+      `warn: command refused code="not_seated" player="ann" line="done"`,
+      `info: offer failed reason="left" by="bob"`,
+      `warn: command refused code="not_joined" line="leave"`,
+    ]
+  })
+}
+
+test "neither a blank line nor one that's too long is logged" with scenarios {
+  with_lobby([], () => {
+    since = checkpoint()
+    expect send("a", "\nstatus\n{"x".repeat(300)}\n") == "idle\nbye too_long\n"
+    expect since.log_lines() == []
+  })
+}
+
+test "a line's quotes and backslashes can't forge a field, and the longest is whole"
+    with scenarios {
+  (line, logged) = each(
+    (`x" player="bob\`, `x\x22 player=\x22bob\x5c`),
+    (" x\r\r", " x?"),
+    (`"`.repeat(256), `\x22`.repeat(256)),
+  )
+  with_lobby([], () => {
+    since = checkpoint()
+    _ = send("a", "{line}\n")
+    expect since.log_lines() == ["warn: command refused code=\"bad_command\" line=\"{logged}\""]
+  })
+}
+
+test "a token that still works is hidden when its line is refused" with scenarios {
+  with_lobby([], () => {
+    (token, _) = match_ann_and_bob()
+    since = checkpoint()
+    _ = send("b", "resume {token}\n")
+    _ = send("c", "RESUME {token}\n")
+    expect since.log_lines() == [
+      "warn: command refused code=\"already_joined\" player=\"bob\" line=\"resume {hidden(token)}\"",
+      "warn: command refused code=\"bad_command\" line=\"RESUME {hidden(token)}\"",
+    ]
+
+    expect send("a2", "resume {token}\n").starts_with("resumed 1 ")
+  })
+}
+
+test "players who are refused at once each get a line and a pause for every refusal"
+    with scenarios {
+  with_lobby([], () => {
+    for i in 0..3 { _ = send("c{i}", "join p{i} {1000 * i}\n") }
+    since = checkpoint()
+    replies = simulate(only: [], () => tasks.map_index(3, i => send("c{i}", "done\n".repeat(20))))
+    expect replies.all(reply => reply.lines().size <= 7)  // `send` listens for 300 ms.
+
+    wait(1s)
+    expect since.log_lines().size == 60
+    for i in 0..3 {
+      expected = "warn: command refused code=\"not_seated\" player=\"p{i}\" line=\"done\""
+      expect since.log_lines().count(line => line == expected) == 20
+    }
   })
 }
