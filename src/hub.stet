@@ -38,8 +38,14 @@ pub fn State.connect(edit self) -> ClientId {
   @outboxes.open()
 }
 
+spec fn was_refused() -> Bool { protocol.parse_command failed _ or State.run failed _ }
+
 // Returns whether the line added anything to the log.
 pub fn State.receive(edit self, client: ClientId, source: u64, line: [u8]) -> ignorable Bool {
+  // A refusal changes nothing in the lobby, gives the journal one event, and asks for a pause.
+  claim not was_refused() or (identical(@lobby, old @lobby) and result)
+  claim not was_refused() or journal.record.calls.size == 1
+
   if @outboxes.is_ending(client) { return false }
 
   var report = Report.new()
@@ -84,6 +90,7 @@ fn State.make_room(edit self) {
 
 fn State.run(edit self, edit report: Report, client: ClientId, source: u64, command: Command) {
   claim if (old report).grants() == [] { @lobby.may_send(report) }
+  claim if fails { identical(self, old self) and identical(report, old report) }
 
   match command {
     :join(name, rating) => @lobby.join(edit report, client, name, rating, source, Clock.monotonic())
@@ -98,6 +105,7 @@ fn State.run(edit self, edit report: Report, client: ClientId, source: u64, comm
 fn State.deliver(edit self, report: Report) {
   // Whatever made the report, each token in it is addressed to the client who now has its seat.
   proved require @lobby.may_send(report)
+  claim journal.record.calls.size == report.events.size
 
   for event in report.events { journal.record(event) }
   for (client, notice) in report.notices { @outboxes.post(@lobby, client, notice) }

@@ -238,6 +238,8 @@ pub fn Lobby.has_joined(self, client: ClientId) -> Bool {
 
 // The name under which this client is waiting, offered or seated.
 pub fn Lobby.name_of(self, client: ClientId) -> Name? {
+  claim (result is not none) == @has_joined(client)
+
   if @queue.get(client) is some(waiter) { return waiter.player.name }
   (id, serial) = try @seat_of(client)
   @matches[id].seats[serial].player.name
@@ -295,6 +297,7 @@ pub fn Lobby.join(
   }
 
   claim if (old report).grants() == [] { @may_send(report) }
+  claim if fails { identical(self, old self) and identical(report, old report) }
 
   if @refusal_to_join(client, name, source) is some(refusal) { fail refusal }
 
@@ -308,6 +311,7 @@ pub fn Lobby.join(
 pub fn Lobby.ready(edit self, edit report: Report, client: ClientId, now: MonotonicTime) {
   claim if (old report).grants() == [] { @may_send(report) }
   claim succeeds == ((old @offers).of(client) is some(offered) and now < offered.deadline)
+  claim if fails { identical(self, old self) and identical(report, old report) }
 
   // Whoever is seated is in this client's offer, and all the others in it had already answered.
   claim every id, game in @matches {
@@ -338,6 +342,7 @@ pub fn Lobby.resume(
   now: MonotonicTime,
 ) {
   claim if (old report).grants() == [] { @may_send(report) }
+  claim if fails { identical(self, old self) and identical(report, old report) }
   spec claimed = (old self).seat_at(token.match_id, token.serial)
 
   // A token works exactly when it's the seat's own, and any grace period hasn't ended.
@@ -391,6 +396,7 @@ pub fn Lobby.tell_status(self, edit report: Report, client: ClientId) {
 pub fn Lobby.leave(edit self, edit report: Report, client: ClientId, now: MonotonicTime) {
   claim leaves_others_alone(client, old self, self, now)
   claim report.grants() == (old report).grants()
+  claim if fails { identical(self, old self) and identical(report, old report) }
 
   if not @has_joined(client) { fail Refusal.not_joined }
   report.tell(client, :left)
@@ -403,6 +409,7 @@ pub fn Lobby.leave(edit self, edit report: Report, client: ClientId, now: Monoto
 pub fn Lobby.finish(edit self, edit report: Report, client: ClientId, now: MonotonicTime) {
   claim leaves_others_alone(client, old self, self, now)
   claim report.grants() == (old report).grants()
+  claim if fails { identical(self, old self) and identical(report, old report) }
 
   (id, serial) = @seat_of(client) else fail Refusal.not_seated
   report.tell(client, :left)

@@ -206,6 +206,7 @@ pub fn Match.resume(
   }
 
   claim every grant in report.grants() { (old report).grants().has(grant) or @honors(grant) }
+  claim if fails { identical(self, old self) and identical(report, old report) }
 
   seat = @seats.get(token.serial) else fail Refusal.bad_token
   if seat.fingerprint != token.fingerprint or seat.has_expired(now) { fail Refusal.bad_token }

@@ -141,7 +141,7 @@ pub fn Offers.answer(
   now: MonotonicTime,
 ) -> Purpose {
   claim succeeds == ((old self).of(client) is some(asked) and now < asked.deadline)
-  claim if fails { identical(self, old self) }
+  claim if fails { identical(self, old self) and identical(report, old report) }
 
   // It's recorded for this client alone, and in their own offer.
   claim if succeeds {

@@ -10,14 +10,40 @@ data Run { start: Size, end: Size, digits: Size }
 // Only this module can make one.
 pub type Redacted { pub readonly text: Text }
 
+// These bytes could be a token's secret, or three quarters of one.
+spec fn could_be_secret(line: [u8], from: Int, to: Int) -> Bool {
+  0 <= from
+    and from + 24 <= to <= line.size
+    and every at in from..to { line[at].to_digit(16) is not none }
+}
+
 // Shows a byte that isn't printable ASCII as `?`, and a digit that may be a secret's as `*`.
 pub fn redact(line: [u8]) -> Redacted {
+  // Each byte is shown in its place, and only a hex digit is ever hidden.
+  claim result.text.size == line.size and every at, byte in line {
+    result.text[at] == (if 32 <= byte <= 126 { byte } else { '?' })
+      or (result.text[at] == '*' and byte.to_digit(16) is not none)
+  }
+
+  // No digit of a secret is shown, wherever it is in the line.
+  claim every from: Int, to: Int {
+    if could_be_secret(line, from, to) {
+      every at in from..to { result.text[at] == '*' }
+    }
+  }
+
   runs = find_runs(line)
   has_secret = runs.sum(run => run.digits) >= min_secret_digits
   hidden = runs.filter(run => has_secret or ends_with_token_numbers(line[..run.start]))
 
   var text = ""
   for at, byte in line {
+    invariant text.size == at and every i in 0..at {
+      if has_secret and is_hex(line[i]) and runs.any(run => run.start <= i < run.end) {
+        text[i] == '*'
+      }
+    }
+
     is_hidden = is_hex(byte) and hidden.any(run => run.start <= at < run.end)
     text.push(if is_hidden { '*' } else if is_printable(byte) { byte } else { '?' })
   }
@@ -25,9 +51,30 @@ pub fn redact(line: [u8]) -> Redacted {
   Redacted { text }
 }
 
+spec fn covers(runs: [Run], from: Int, to: Int) -> Bool {
+  runs.sum(run => run.digits) >= 24 and runs.any(run => run.start <= from and to <= run.end)
+}
+
 fn find_runs(line: [u8]) -> List<Run> {
+  claim result.all(run => run.start <= line.size) and result.sum(run => run.digits) <= line.size
+  claim every from: Int, to: Int {
+    if could_be_secret(line, from, to) { covers(result, from, to) }
+  }
+
   var runs = List<Run>(), start = 0, digits = 0
   for at, byte in line {
+    invariant 0 <= start <= at and 0 <= digits <= at - start
+    invariant runs.all(run => run.start <= at) and 0 <= runs.sum(run => run.digits) <= start
+    invariant every from in 0..=at {
+      if (every i in from..at { is_hex(line[i]) }) { start <= from and at - from <= digits }
+    }
+
+    invariant every from: Int, to: Int {
+      if could_be_secret(line, from, to) and to <= at {
+        covers(runs, from, to) or (start <= from and digits >= 24)
+      }
+    }
+
     if is_hex(byte) {
       digits += 1
     } else if is_printable(byte) {
