@@ -84,6 +84,10 @@ fn main() {
     if roster != "{at + 1} p{at}-0:{at} p{at}-1:{at}:held" { panic("wrong seat: {roster}") }
   }
 
+  // They all send the longest line, with as many runs of hex digits as fit, for the log to redact.
+  for client in returning { client.send("abcde ".repeat(43)[..256]) }
+  for edit client in returning { _ = client.read("error") }
+
   expect_refusal(port, "resume {tokens[0]}", "bad_token")
   if exec.stop(server, :term, 10s) is not :exited(0) { panic("the server didn't stop cleanly") }
   check_mass_withdrawal(port)
