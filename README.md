@@ -49,6 +49,20 @@ In a refill only the newcomers are asked, and `resume` needs no `ready`. A match
 
 Each failed offer is logged, as in `offer failed reason="missed" by="bob"`. The other reasons are `left`, `dropped`, `seat_released`, `match_finished` and `all_away`.
 
+## Refused commands
+
+Each command that's answered with `error` is logged as one warning, so you can see what a broken client sends:
+
+    warn: command refused code="bad_rating" line="join ann 1500.5"
+    warn: command refused code="already_joined" player="ann" line="join ann 1600"
+    warn: command refused code="bad_token" line="resume 1-1-********************************"
+
+- `code` is the code in the answer.
+- `player` is the name under which that connection is waiting, offered or seated, and is left out if there's none.
+- `line` is what the client sent, without its LF or CRLF. A byte that isn't printable ASCII is shown as `?`, a quote as `\x22` and a backslash as `\x5c`.
+
+Tokens are never logged, so in any line the digits of whatever looks like a token's secret are shown as `*`. NOTES.md has the exact rule. A blank line isn't logged, and nor is one that's too long.
+
 ## Options
 
 | Option | Default | |
@@ -89,7 +103,7 @@ Players may have three quarters of the connections that the machine allows, so t
 | `released NAME`, `finished NAME` | Another player left or ran out of grace, or sent `done` |
 | `refilled ID ROSTER`, `cancelled ID` | Your match is full again, or is off |
 | `left` | The answer to `leave` or `done` |
-| `error CODE EXPLANATION` | The command changed nothing |
+| `error CODE EXPLANATION` | The command changed nothing, and was logged |
 | `bye REASON` | The connection is closing: `replaced`, `idle`, `too_long`, `full` or `shutdown` |
 
 A roster has `NAME:RATING` for each player, with `:held` after one who is away.
@@ -110,6 +124,7 @@ These are proved of the lobby's state, for any order of commands, drops and tick
 - A player is in one offer at most, and a match has one at most. No offer is open after a tick at or past its deadline.
 - When an offer fails, everyone who hadn't missed its deadline is still waiting, with their band and the time that they joined, unless they left or dropped themselves.
 - An open offer always has just enough players to fill its match, which still exists if it's a refill.
+- A refused command changes nothing in the lobby, so nobody's place, offer or seat. It hands the log exactly one event.
 
 Those proofs stop at the lobby's edge. That it's given the right options, the right time and each command as it was typed is only tested.
 
@@ -117,11 +132,14 @@ These are proved of tokens:
 - A token's secret is 128 bits from the system's random source, and it's matched by the SHA-256 of all of them. That source and that hash are trusted.
 - A token is only ever addressed to the client who then has the seat that it opens. Its line goes into that client's outbox and no other, and no other kind of line spells a token out.
 - No two connections get the same client id. Each speaks only as its own client, from its own address, and its loop sends only what was in its own outbox. The listener, which carries those bytes, is trusted.
+- A refused line is redacted to printable ASCII, byte for byte, and only hex digits are hidden. Wherever it has 24 or more hex digits in a row, all of them are hidden. A token's secret has 32.
 
-The compiler also keeps a token's secret sealed in one module, lets it become text only on its way into an outbox, and lets only main and the journal log. No event that the journal takes has room for a token.
+The compiler also keeps a token's secret sealed in one module, lets it become text only on its way into an outbox, and lets only main and the journal log. The only texts in an event that the journal takes are names, which are too short for a token, and redacted lines.
 
 These are only tested:
 - Neither the log nor any line but a token's own depends on a secret. One test plays each of its histories twice with different secrets, and compares all that's sent and logged.
+- A token is still hidden, but for a few digits, if it's cut short, has a stray byte in it or is sent in UTF-16. A line with nothing like a token in it is shown in full.
+- A refusal's event is written as one line, with the right code, player and text, and is followed by a pause.
 - Each player who is seated is sent a token, and its text reads back as the same token.
 - A valid `join` is accepted, and a player who stays connected keeps their place until they leave, miss an offer or their match is cancelled.
 - The search is run whenever a group could form, on everyone who could be in it, and the longest waits are favored.
