@@ -86,7 +86,9 @@ fn main() {
 
   // They all send the longest line, with as many runs of hex digits as fit, for the log to redact.
   for client in returning { client.send("abcde ".repeat(43)[..256]) }
-  for edit client in returning { _ = client.read("error") }
+  for edit client in returning {
+    for word in ["token", "error"] { _ = client.read(word) }
+  }
 
   expect_refusal(port, "resume {tokens[0]}", "bad_token")
   if exec.stop(server, :term, 10s) is not :exited(0) { panic("the server didn't stop cleanly") }
