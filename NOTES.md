@@ -46,5 +46,5 @@
 - An address may connect as often as it likes, since all players may share a proxy's. One that keeps reconnecting can add a line to the log each time, and in a crowded lobby can have others closed before they've typed a command.
 - Any connection is closed if it sends a line of over 256 bytes, stalls for a minute in the middle of one, or falls far behind in reading. That counts as a drop.
 - In a refused command's `line`, the digits of whatever looks like a token's secret are shown as `*`. That's each run of five or more hex digits, if the line's runs have 24 digits in all, or if it follows a token's two numbers, as in `1-1-`. A byte that isn't printable doesn't end a run.
-- After a command that's logged, such as one that's refused, or that forms or leaves a match or leaves an offer, the lobby answers and then waits 50 ms before it reads or sends anything more on that connection.
+- After a command that's logged, such as one that's refused, or that forms or leaves a match or leaves an offer, the lobby answers and then waits 50 ms before it reads or sends anything more on that connection. The wait ends early if the lobby is closing that connection, so that it can't keep a returning player out.
 - A restart forgets every match and token.

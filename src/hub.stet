@@ -11,7 +11,15 @@ import ./rules { Rules }
 
 const tick_interval = 100ms
 
-pub shared port Hub = State { connect, receive, has_output, take_output, disconnect, tick }
+pub shared port Hub = State {
+  connect,
+  receive,
+  has_output,
+  is_ending,
+  take_output,
+  disconnect,
+  tick,
+}
 
 pub type State { lobby: Lobby, outboxes: Outboxes, crowded_at: Int }
 
@@ -61,6 +69,8 @@ pub fn State.receive(edit self, client: ClientId, source: u64, line: [u8]) -> ig
 }
 
 pub fn State.has_output(self, client: ClientId) -> Bool { @outboxes.has_output(client) }
+
+pub fn State.is_ending(self, client: ClientId) -> Bool { @outboxes.is_ending(client) }
 
 // Also returns whether the client has a place in the lobby.
 pub fn State.take_output(edit self, client: ClientId) -> (Outbox, Bool) {

@@ -29,7 +29,7 @@ spec fn changes_only(client: ClientId, before: Outboxes, after: Outboxes) -> Boo
 
 pub fn Outboxes.new() -> Outboxes { Outboxes {} }
 
-// Is woken whenever `has_output` becomes true for this client.
+// Is woken whenever `has_output` or `is_ending` becomes true for this client.
 pub fn output_signal(client: ClientId) -> tasks.Notify { output_added.derive(Int(client)) }
 
 pub fn Outboxes.open(edit self) -> ClientId {

@@ -49,7 +49,8 @@ pub fn handle_connection(edit connection: listener.Connection) {
     connection.mark_idle()
     if replace(edit was_logged, false) {
       connection.flush()
-      if tasks.sleep(pause_after_logging) is not :woke { return }
+      pause(session.client)
+      if tasks.is_canceled() { return }
     }
 
     line = connection.read_line_or(
@@ -61,6 +62,11 @@ pub fn handle_connection(edit connection: listener.Connection) {
     last_heard = Clock.monotonic()
     was_logged = Hub.receive(session.client, connection.source(), line)
   }
+}
+
+// Ends early if the lobby is closing the connection, which may be in a returning player's way.
+fn pause(client: ClientId) {
+  _ = outboxes.output_signal(client).wait_until(pause_after_logging, () => Hub.is_ending(client))
 }
 
 pub fn send_goodbye(socket: net.Conn, reason: listener.EndReason) {

@@ -98,9 +98,26 @@ fn check_random_crowd(port: net.Port, seed: u32) {
   stop(server)
 }
 
+// Each stranger is in the pause after a refusal when the lobby closes them to make room.
+fn check_paused_crowd(port: net.Port) {
+  server = start_small_lobby(port)
+  var regulars = seat_regulars(port)
+  var crowd = List.filled_by(max_files, number => visit(port, "join p{number} 9000"))
+  for _ in 0..300 {
+    var stranger = Client.connect(port)
+    stranger.send("leave\n".repeat(50))
+    _ = stranger.read("error")
+    crowd.push(stranger)
+    regulars[0].drop_or_return(port)
+  }
+
+  stop(server)
+}
+
 fn main() {
   port = settings.port("PORT") else panic("PORT isn't set")
   for seed in 0..5 { check_random_crowd(port, u32(seed)) }
   check_return_through_crowd(port, _ => "status")
   check_return_through_crowd(port, number => "join p{number} 9000")
+  check_paused_crowd(port)
 }
