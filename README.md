@@ -61,7 +61,9 @@ Each command that's answered with `error` is logged as one warning, so you can s
 - `player` is the name under which that connection is waiting, offered or seated, and is left out if there's none.
 - `line` is what the client sent, without its LF or CRLF. A byte that isn't printable ASCII is shown as `?`, a quote as `\x22` and a backslash as `\x5c`.
 
-Tokens are never logged, so in any line the digits of whatever looks like a token's secret are shown as `*`. NOTES.md has the exact rule. A blank line isn't logged, and nor is one that's too long.
+In any line, the digits of whatever looks like a token's secret are shown as `*`. NOTES.md has the exact rule. A token that a client has encoded some other way, or broken into short groups, is logged in full and may still work, so keep the log private.
+
+A blank line isn't logged, and nor is one that's too long. If standard error is a pipe whose reader falls behind, lines of every kind are dropped, and a later line says how many.
 
 ## Options
 
@@ -110,34 +112,36 @@ A roster has `NAME:RATING` for each player, with `:held` after one who is away.
 
 ## What's proved
 
-These are proved of the lobby's state, for any order of commands, drops and ticks:
+The lobby acts on the passing of time in a *tick*, ten times a second. These are proved of its state, for any order of commands, drops and ticks:
 - A new match has exactly the set number of seats, and never gains more. Every pair in it is within the bands that both players had when they were seated, even after a refill.
 - Only a player who is waiting gets a new seat, and it's with their own rating and current band. A connection has one place at most, in the queue or in a match.
 - A drop holds the seat for the whole grace period. Until that ends, nothing but a `resume` with its token changes or removes it, and the first tick after that releases it.
-- A token is accepted exactly when it matches its seat's, its grace hasn't ended, and the connection hasn't already joined. It restores that seat, touches no other, and never works again.
+- A token is accepted exactly when it's the seat's own, the seat's grace hasn't ended, and its sender isn't already waiting or seated. It restores that seat, touches no other, and never works again.
 - A player's `leave`, `done` or drop doesn't itself change anyone else's seat, or take them out of the queue, unless they had already missed an offer's deadline.
 - A band never narrows while its player waits, and never exceeds the ceiling.
 - When the lobby closes a connection to make room for a new one, it's never that of a player who is waiting or seated.
-- When the search is asked for players to complete a group, it finds some if any of those that it's given would do.
-- In a tick, refills are tried before any new match.
+- The search for partners never misses a group that fits, among the players that it's given.
+- In a tick, refills are tried before any new match. A player who joins between ticks can still form a new match first.
 - With the ready check on, a player gets a seat from the queue only when everyone in their offer has answered it before its deadline. A `ready` is accepted exactly when its sender has an offer whose deadline hasn't come. It counts for that player and that offer alone.
 - A player is in one offer at most, and a match has one at most. No offer is open after a tick at or past its deadline.
 - When an offer fails, everyone who hadn't missed its deadline is still waiting, with their band and the time that they joined, unless they left or dropped themselves.
-- An open offer always has just enough players to fill its match, which still exists if it's a refill.
-- A refused command changes nothing in the lobby, so nobody's place, offer or seat. It hands the log exactly one event.
+- An open offer has just enough players to fill its match. A match isn't cancelled while it has an offer.
+- A refused command changes nobody's place, offer or seat, and exactly one event is passed on to be logged.
 
-Those proofs stop at the lobby's edge. That it's given the right options, the right time and each command as it was typed is only tested.
+Those proofs start when the lobby is handed a command. That it's given the right options and time, and each command as it was typed and from the right player, is only tested. They don't promise that a command gets there in time:
+- A player may be unable to connect and `resume`. Strangers who send commands and don't read the answers can keep the server full for longer than the grace period. That's an open bug, in REVIEWS.md.
+- Each refused command delays its connection's next one by 50 ms, so a `ready` that follows many of them can miss its deadline.
 
 These are proved of tokens:
 - A token's secret is 128 bits from the system's random source, and it's matched by the SHA-256 of all of them. That source and that hash are trusted.
-- A token is only ever addressed to the client who then has the seat that it opens. Its line goes into that client's outbox and no other, and no other kind of line spells a token out.
-- No two connections get the same client id. Each speaks only as its own client, from its own address, and its loop sends only what was in its own outbox. The listener, which carries those bytes, is trusted.
-- A refused line is redacted to printable ASCII, byte for byte, and only hex digits are hidden. Wherever it has 24 or more hex digits in a row, all of them are hidden. A token's secret has 32.
+- A token is only ever addressed to the client who then has the seat that it opens. It goes into that client's outbox, where its lines wait to be sent, and no other. Only a `token` line spells one out.
+- No two connections are taken for the same client. Each speaks only as itself, from its own address, and is never sent what's in another's outbox. The server library, which carries those bytes, is trusted.
+- When a refused line is prepared for the log, any 24 or more hex digits in a row are hidden. That covers a token as the lobby sent it, whose secret has 32, but not one that a client has reshaped. Nothing but hex digits is hidden, and each byte that isn't printable ASCII becomes `?`.
 
-The compiler also keeps a token's secret sealed in one module, lets it become text only on its way into an outbox, and lets only main and the journal log. The only texts in an event that the journal takes are names, which are too short for a token, and redacted lines.
+The compiler also keeps a token's secret sealed in one module, lets it become text only on its way into an outbox, and lets only src/main.stet and src/journal.stet log. The only texts from clients that are logged are names, which are too short for a token, and refused lines that have been prepared in that way.
 
 These are only tested:
-- Neither the log nor any line but a token's own depends on a secret. One test plays each of its histories twice with different secrets, and compares all that's sent and logged.
+- The lobby itself gives nothing of a secret away, in the log or in any line but `token`. One test plays each of its histories twice with different secrets, and compares all that's sent and logged.
 - A token is still hidden, but for a few digits, if it's cut short, has a stray byte in it or is sent in UTF-16. A line with nothing like a token in it is shown in full.
 - A refusal's event is written as one line, with the right code, player and text, and is followed by a pause.
 - Each player who is seated is sent a token, and its text reads back as the same token.
@@ -147,6 +151,6 @@ These are only tested:
 - What an offer sends and logs, and that a refill is withdrawn when all its match's players are away.
 - How much and how often a band widens, that ticks come on time, and when a match is refilled or cancelled.
 - Reading and writing lines, noticing a drop, the quotas, that names are unique, slow clients, and how fast a connection can add to the log.
-- That addresses are told apart, and that a player who comes back gets through a crowd. Those are tested on real sockets.
+- That addresses are told apart, and that a player who comes back gets through a crowd that isn't behind in reading. Those are tested on real sockets.
 
 Four lookups in the shared state are checked at run time, as is the overflow of three 64-bit counters. If a bug made one fail, the server would stop.
