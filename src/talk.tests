@@ -1,6 +1,10 @@
 import fake_net
+import streams
 import system { FakeLog }
+import ./capacity
 import ./rules { Rules }
+
+const public_address = "8.8.4.4"
 
 const usual = Rules {
   match_size: 2,
@@ -42,4 +46,104 @@ test "a pause ends early for a connection that's crowded out, and not for one th
       _ = Hub.receive(Hub.connect(), 0, "join bob 1500")
     },
   )
+}
+
+type FileLimit { max_files: Int }
+
+FileLimit is net.ProcessCounters {
+  fn measure(self, what: net.Metric) -> Int? {
+    if what is :handles { @max_files } else { none }
+  }
+
+  forward take, give, keep, count, watch
+}
+
+// Runs `scene` beside a lobby that may open only this many files. A scene in main.tests never runs
+// out of connections, and has no public addresses.
+fn with_small_lobby(max_files: Int, scene: concurrent fn()) {
+  with net.ProcessCounters = FileLimit { max_files }, Log = FakeLog {} {
+    room = capacity.share_out(options.effective_max_connections(), 5000)
+    quotas = Rules { ..usual, max_players: room.max_players, max_per_address: 10_000 }
+    with Hub = hub.new(quotas, room.crowded_at) {
+      _ = tasks.cancel_when(
+        () => listener.serve(
+          "127.0.0.1",
+          7000,
+          options,
+          _ => {},
+          connection => handle_connection(edit connection),
+          send_goodbye,
+          background: hub.keep_time,
+        ),
+        () => {
+          _ = tasks.sleep(10ms)
+          scene()
+        },
+      )
+    }
+  }
+}
+
+unique type Client { socket: net.Conn, lines: streams.LineReader }
+
+// Connects and sends `text`, without reading anything.
+fn visit(text: Str) -> Client {
+  socket = net.connect("127.0.0.1", 7000) catch _ { panic("couldn't connect") }
+  _ = Net.write(socket, text)
+  Client { socket, lines: streams.LineReader.new(4096) }
+}
+
+// Skips to the next line that begins with `prefix`, and returns the rest of it. Returns none if the
+// connection ends or goes quiet first.
+fn Client.skip_to(edit self, prefix: Str) -> Text? {
+  while (tasks.limit_waits(1s, () => @socket.next_line(edit @lines)) catch _ { false }) {
+    if @lines.line().strip_prefix(prefix) is some(rest) { return rest.utf8_lossy() }
+  }
+
+  none
+}
+
+// Visits, and waits for the answer to `line` or for the connection to end.
+fn visit_and_read(line: Str) -> Client {
+  var client = visit("{line}\n")
+  for _ in 0..2 { _ = client.skip_to("") }
+  client
+}
+
+// Returns their connections, and ann's token.
+fn match_ann_and_bob() -> (Client, Client, Text) {
+  var ann = visit_and_read("join ann 1500")
+  bob = visit_and_read("join bob 1500")
+  token = ann.skip_to("token ") else panic("ann wasn't seated")
+  (ann, bob, token)
+}
+
+test "behind one public address, a player comes back through idle strangers" with fake_net {
+  set_time_limit(120s)
+  with_small_lobby(10_000, () => {
+    fake_net.at(public_address)
+    var (ann, bob, token) = match_ann_and_bob()
+    var crowd = List.filled_by(4998, number => visit_and_read("join p{number} 3000"))
+    for _ in 0..3000 { crowd.push(visit_and_read("status")) }
+    Net.close(ann.socket)
+    crowd.push(visit_and_read("status"))
+
+    ann = visit("resume {token}\n")
+    expect ann.skip_to("resumed ") == "1 ann:1500 bob:1500"
+    expect bob.skip_to("returned ") == "ann"
+  })
+}
+
+test "behind one public address, a player replaces their connection in a full lobby" with fake_net {
+  with_small_lobby(1024, () => {
+    fake_net.at(public_address)
+    var (first, _bob, token) = match_ann_and_bob()
+    _crowd = List.filled_by(526, number => visit_and_read("join p{number} 3000"))
+    var second = visit("resume {token}\n")
+    expect second.skip_to("resumed ") == "1 ann:1500 bob:1500"
+    expect first.skip_to("bye ") == "replaced"
+
+    var late = visit("join late 3000\n")
+    expect late.skip_to("error lobby_full ") is not none
+  })
 }
