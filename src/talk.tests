@@ -147,3 +147,68 @@ test "behind one public address, a player replaces their connection in a full lo
     expect late.skip_to("error lobby_full ") is not none
   })
 }
+
+table Origin | address: Str {
+  loopback   | "127.0.0.1"
+  office     | "10.1.2.3"
+  proxy      | "8.8.4.4"
+  ipv6_proxy | "2606:4700::1111"
+}
+
+// What someone else does with a connection that they then leave open.
+type Habit = silent | asks | half_types | refused | joins
+
+type Visitors = List<(Origin, Habit)> where 1 <= it.size <= 4
+
+fn visit_as(habit: Habit, number: Int) -> Client {
+  match habit {
+    :silent => visit("")
+    :asks => visit("status\n")
+    :half_types => visit("status\nsta")
+    :refused => visit("leave\n".repeat(20))
+    :joins => visit("join p{number} 3000\n")
+  }
+}
+
+// The visitors come by turns, until there have been twice as many as the lobby has room for.
+// Meanwhile ann keeps dropping, and has to get in at her first try.
+fn check_returns(home: Origin, visitors: Visitors) {
+  with_small_lobby(128, () => {
+    fake_net.at(home.address)
+    var (ann, bob, token) = match_ann_and_bob()
+    var cat = visit_and_read("join cat 900"), crowd = List<Client>()
+    for number in 0..160 {
+      is_away = number % 10 == 9
+      if is_away {
+        Net.close(ann.socket)
+        expect bob.skip_to("dropped ") == "ann held 30s"
+      }
+
+      (origin, habit) = visitors[number % visitors.size]
+      fake_net.at(origin.address)
+      crowd.push(visit_as(habit, number))
+      _ = tasks.sleep(50ms)
+      if not is_away { continue }
+
+      fake_net.at(home.address)
+      ann = visit("resume {token}\n")
+      expect ann.skip_to("resumed ") == "1 ann:1500 bob:1500"
+      token = ann.skip_to("token ") else panic("ann got no new token")
+    }
+
+    _ = Net.write(cat.socket, "status\n")
+    expect cat.skip_to("queued cat ") is not none
+  })
+}
+
+test "no kind of crowd at their own address keeps a player from coming back" with fake_net {
+  origin = each(Origin.all)
+  check_returns(origin, [(origin, each(Habit.all))])
+}
+
+test "no mix of addresses and habits keeps a player from coming back" (
+  home: Origin,
+  visitors: Visitors,
+) with fake_net {
+  check_returns(home, visitors)
+}
