@@ -10,7 +10,7 @@
 4. My band never narrows while I wait, and never exceeds the ceiling.
 5. My token is never sent to another connection, or written to the log.
 6. I'm not left waiting when the queue has enough players who fit with me and with each other. This speaks of the players who aren't in an offer. After an offer fails, the lobby has until the next tick.
-7. If I come back within grace, other people's open connections don't keep me out.
+7. If I come back within grace, other people's open connections don't keep me out, whatever their address.
 8. With the ready check on, I get a seat from the queue only if everyone in my offer, me included, answered that offer in time.
 9. An offer that fails through someone else costs me neither my place in the queue nor my band.
 10. I'm in one offer at most, and it ends by the first tick after its deadline.

@@ -20,7 +20,7 @@ Stop ann's `nc`, start it again within 30 seconds, and present the token that yo
     resumed 1 ann:1500 bob:1580
     token 1-3-d40a77c2e19b4f06b58e3c61a92f7d08
 
-Tokens travel in plain text, so put a TLS proxy in front of a lobby on the Internet. All players then share the proxy's address, so raise `--max-per-address`.
+Tokens travel in plain text, so put a TLS proxy in front of a lobby on the Internet. All players then share the proxy's address, so raise `--max-per-address`, which is the only limit on an address, public or private.
 
 ## The ready check
 

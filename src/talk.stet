@@ -17,6 +17,7 @@ pub const options: listener.Options = listener.Options {
   read_timeout: 60s,
   shutdown_timeout: 4s,
   files_per_connection: 0,
+  behind_proxy: true,  // Otherwise a public address may have only half of the connections.
 }
 
 // However a connection ends, its Session is dropped, and that tells the hub.

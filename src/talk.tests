@@ -60,10 +60,10 @@ FileLimit is net.ProcessCounters {
 
 // Runs `scene` beside a lobby that may open only this many files. A scene in main.tests never runs
 // out of connections, and has no public addresses.
-fn with_small_lobby(max_files: Int, scene: concurrent fn()) {
+fn with_small_lobby(max_files: Int, max_per_address: rules.Quota = 10_000, scene: concurrent fn()) {
   with net.ProcessCounters = FileLimit { max_files }, Log = FakeLog {} {
     room = capacity.share_out(options.effective_max_connections(), 5000)
-    quotas = Rules { ..usual, max_players: room.max_players, max_per_address: 10_000 }
+    quotas = Rules { ..usual, max_players: room.max_players, max_per_address }
     with Hub = hub.new(quotas, room.crowded_at) {
       _ = tasks.cancel_when(
         () => listener.serve(
@@ -145,6 +145,19 @@ test "behind one public address, a player replaces their connection in a full lo
 
     var late = visit("join late 3000\n")
     expect late.skip_to("error lobby_full ") is not none
+  })
+}
+
+test "--max-per-address still counts each public address by itself" with fake_net {
+  with_small_lobby(128, max_per_address: 1, () => {
+    fake_net.at(public_address)
+    _ann = visit_and_read("join ann 1500")
+    var amy = visit("join amy 900\n")
+    expect amy.skip_to("error address_full ") is not none
+
+    fake_net.at("9.9.9.9")
+    var bob = visit("join bob 900\n")
+    expect bob.skip_to("queued ") == "bob 900 band 50"
   })
 }
 
