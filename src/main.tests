@@ -632,6 +632,38 @@ test "a drop is noticed while the connection still has commands waiting" with sc
   })
 }
 
+// Sends text and closes, without waiting for any answer.
+fn send_and_close(connection: Str, text: Str) {
+  _ = write_bytes(connection, text, 0ms)
+  close(connection)
+}
+
+test "a done counts if its sender closes at once, so nobody is seated in their place"
+    with scenarios {
+  with_lobby(["--grace", "1s"], () => {
+    _ = match_ann_and_bob()
+    send_and_close("a", "ready\nready\ndone\n")
+    expect send("c", "join cat 1500\n") == "queued cat 1500 band 50\n"
+    wait(2s)
+    expect receive("b") == "finished ann\n"
+    expect send("c", "status\n") == "queued cat 1500 band 50\n"
+  })
+}
+
+test "a leave counts if its sender closes at once, and a half-typed line doesn't" with scenarios {
+  (text, heard) = each(
+    ("ready\nready\nleave\n", "released ann\n"),
+    ("done", "dropped ann held 1s\n"),
+    ("ready\nready\ndone", "dropped ann held 1s\n"),
+  )
+  with_lobby(["--grace", "1s"], () => {
+    _ = match_ann_and_bob()
+    send_and_close("a", text)
+    wait(200ms)
+    expect receive("b") == heard
+  })
+}
+
 fn with_ready_check(flags: [Str], scene: fn()) {
   var settings: List<Str> = ["--ready-check", "10s"]
   settings.extend(flags)
