@@ -4,6 +4,8 @@ import system { FakeLog }
 import ./capacity
 import ./rules { Rules }
 
+with Log = FakeLog {}
+
 const public_address = "8.8.4.4"
 
 const usual = Rules {
@@ -28,7 +30,7 @@ test "a client that the listener has no room for is told so" with fake_net {
 }
 
 test "a pause ends early for a connection that's crowded out, and not for one that's sent a line"
-    with Log = FakeLog {}, Hub = hub.new(usual, crowded_at: 2) {
+    with Hub = hub.new(usual, crowded_at: 2) {
   (stranger, player) = (Hub.connect(), Hub.connect())
   _ = Hub.receive(player, 0, "join ann 1500")
   start = Clock.monotonic()
@@ -60,24 +62,26 @@ FileLimit is net.ProcessCounters {
 
 // Runs `scene` beside a lobby that may open only this many files. A scene in main.tests never runs
 // out of connections, and has no public addresses.
-fn with_small_lobby(max_files: Int, max_per_address: rules.Quota = 10_000, scene: concurrent fn()) {
-  with net.ProcessCounters = FileLimit { max_files }, Log = FakeLog {} {
+fn with_small_lobby(max_files: Int, max_per_address: rules.Quota = 10_000, scene: fn()) {
+  with net.ProcessCounters = FileLimit { max_files } {
     room = capacity.share_out(options.effective_max_connections(), 5000)
     quotas = Rules { ..usual, max_players: room.max_players, max_per_address }
     with Hub = hub.new(quotas, room.crowded_at) {
-      _ = tasks.cancel_when(
-        () => listener.serve(
-          "127.0.0.1",
-          7000,
-          options,
-          _ => {},
-          connection => handle_connection(edit connection),
-          send_goodbye,
-          background: hub.keep_time,
-        ),
+      tasks.cancel_when(
         () => {
           _ = tasks.sleep(10ms)
           scene()
+        },
+        () => {
+          _ = listener.serve(
+            "127.0.0.1",
+            7000,
+            options,
+            _ => {},
+            connection => handle_connection(edit connection),
+            send_goodbye,
+            background: hub.keep_time,
+          )
         },
       )
     }
@@ -224,4 +228,51 @@ test "no mix of addresses and habits keeps a player from coming back" (
   visitors: Visitors,
 ) with fake_net {
   check_returns(home, visitors)
+}
+
+// Padding makes the next line longer, and a `done` after it is as long as a line may be.
+table Typed  | text: Str {
+  done       | "done\n"
+  leave      | "leave\r\n"
+  join       | "join ann 900\n"
+  status     | "status\n"
+  ready      | "ready\n"
+  blank      | "\n"
+  nonsense   | "help\r\r\n"
+  half_typed | "done"
+  padding    | padding
+}
+
+const padding: Text = " ".repeat(252)
+
+type LastWords = List<Typed> where it.size <= 12
+
+// Returns all that's logged and all that bob and cat hear, if ann sends `text` and closes.
+fn outcome_of(text: Str, closes_after: Duration) -> List<Text> {
+  var outcome = List<Text>()
+  with_small_lobby(128, () => {
+    var (ann, bob, _) = match_ann_and_bob()
+    var others: List<Client> = [bob, visit_and_read("join cat 900")]
+    _ = tasks.sleep(100ms)
+    Log.lines.clear()
+    _ = Net.write(ann.socket, text)
+    _ = tasks.sleep(closes_after)
+    Net.close(ann.socket)
+    for edit other in others {
+      while other.skip_to("") is some(line) {
+        if not line.starts_with("token ") { outcome.push(line) }
+      }
+    }
+
+    outcome.extend(Log.lines)
+  })
+
+  outcome
+}
+
+test "whatever a player sends last, closing at once ends as waiting for the answers does" (
+  last_words: LastWords,
+) with fake_net {
+  text = "ready\nready\n" + last_words.map(typed => typed.text).join("")
+  expect outcome_of(text, closes_after: 0s) == outcome_of(text, closes_after: 1s)
 }
