@@ -16,6 +16,7 @@
 10. I'm in one offer at most, and it ends by the first tick after its deadline.
 11. Each refused command adds exactly one line to the log, whatever bytes it holds.
 12. A refused command changes nobody's place, offer or seat.
+13. A `done` or `leave` that reached the lobby counts, even if I close at once. That's within README.md's limit on a connection's last lines.
 
 ## Other rules
 - A match forms, or is offered, as soon as a player joins or a band widens. Widening, releasing, refilling, cancelling and timing out offers happen in a tick, ten times a second. But a token or a `ready` is judged at the moment that it arrives.
@@ -43,8 +44,9 @@
 - A token that's unknown, used or expired gets the same error.
 - A connection that hasn't joined is closed after a bad token, a line that isn't a command, or a minute of silence. One that has joined isn't. Blank lines are ignored.
 - When seven eighths of the connections that the machine allows are open, each new one closes the oldest that isn't waiting or seated, with `bye full`. If a great many arrive at once, some are turned away until those have closed. That spends no token, so a client should try again.
-- An address may connect as often as it likes, since all players may share a proxy's. One that keeps reconnecting can add a line to the log each time, and in a crowded lobby can have others closed before they've typed a command.
+- An address may connect as often as it likes, since all players may share a proxy's. One that keeps reconnecting can add its last lines to the log each time, with no pauses, and in a crowded lobby can have others closed before they've typed a command.
 - Any connection is closed if it sends a line of over 256 bytes, stalls for a minute in the middle of one, or falls far behind in reading. That counts as a drop.
 - In a refused command's `line`, the digits of whatever looks like a token's secret are shown as `*`. That's each run of five or more hex digits, if the line's runs have 24 digits in all, or if it follows a token's two numbers, as in `1-1-`. A byte that isn't printable doesn't end a run.
 - After a command that's logged, such as one that's refused, or that forms or leaves a match or leaves an offer, the lobby answers and then waits 50 ms before it reads or sends anything more on that connection. The wait ends early if the lobby is closing that connection, so that it can't keep a returning player out.
+- The lines that are left when a connection breaks, or is closed for falling behind in reading, are carried out with no pauses, and any that's refused is logged. A half-typed line is ignored, and so is whatever follows a line that closes the connection. Nothing more is carried out for a connection that has been replaced or closed to make room.
 - A restart forgets every match and token.

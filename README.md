@@ -110,6 +110,8 @@ Players may have three quarters of the connections that the machine allows, so t
 
 A roster has `NAME:RATING` for each player, with `:held` after one who is away.
 
+A client may send `done` or `leave` and close at once. The whole lines that reached the lobby are carried out in order, and only then does the close count as a drop. Once the lobby finds that it can't answer, it carries out up to 32 more lines, and ignores the rest.
+
 ## What's proved
 
 The lobby acts on the passing of time in a *tick*, ten times a second. These are proved of its state, for any order of commands, drops and ticks:

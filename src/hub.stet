@@ -54,7 +54,8 @@ pub fn State.receive(edit self, client: ClientId, source: u64, line: [u8]) -> ig
   claim not was_refused() or (identical(@lobby, old @lobby) and result)
   claim not was_refused() or journal.record.calls.size == 1
 
-  if @outboxes.is_ending(client) { return false }
+  // A player who is being cut off for not reading is still heard, so that their `done` counts.
+  if @outboxes.is_ending(client) and not @lobby.has_joined(client) { return false }
 
   var report = Report.new()
   {

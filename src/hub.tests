@@ -41,6 +41,17 @@ test "a client that stops reading is cut off, and the others carry on" {
   expect outbox.text.size > 64 << 10
 }
 
+test "a player who is cut off for not reading can still finish" {
+  var state = new(usual, uncrowded)
+  (slow, _) = state.arrive("join ann 1500")
+  (bob, _) = state.arrive("join bob 1500")
+  while not state.is_ending(slow) { state.receive(slow, 0, "status") }
+  _ = state.take_output(slow)
+  for line in ["done", "join ann 1500"] { state.receive(slow, 0, line) }
+  expect state.take_output(bob).0.text == "finished ann\n"
+  expect not state.take_output(slow).1
+}
+
 test "what a connection hadn't read is forgotten when it ends" {
   var state = new(usual, uncrowded)
   client = state.connect()

@@ -664,6 +664,26 @@ test "a leave counts if its sender closes at once, and a half-typed line doesn't
   })
 }
 
+test "a connection that has broken is heard for 32 more lines, and no further" with scenarios {
+  (count, heard) = each((31, "finished ann\n"), (32, "dropped ann held 30s\n"))
+  with_lobby([], () => {
+    _ = match_ann_and_bob()
+
+    // The lobby finds that the connection is broken when it answers the second line.
+    send_and_close("a", "{"ready\n".repeat(2 + count)}done\n")
+    expect receive("b") == heard
+  })
+}
+
+test "a stranger who closes at once still gets only one guess at a token" with scenarios {
+  with_lobby([], () => {
+    (token, _) = match_ann_and_bob()
+    send_and_close("thief", "ready\nready\nresume nonsense\nresume {token}\n")
+    wait(1s)
+    expect send("a", "status\n") == "seated 1 ann:1500 bob:1520\n"
+  })
+}
+
 fn with_ready_check(flags: [Str], scene: fn()) {
   var settings: List<Str> = ["--ready-check", "10s"]
   settings.extend(flags)

@@ -70,11 +70,11 @@ pub fn Outboxes.has_output(self, client: ClientId) -> Bool {
 }
 
 pub fn Outboxes.take_output(edit self, client: ClientId) -> Outbox {
-  claim (old self).of(client) == result and @of(client) == Outbox {}
+  claim (old self).of(client) == result and @of(client) == Outbox { ..result, text: "" }
   claim changes_only(client, old self, self)
 
   edit outbox = @by_client.get(client) else panic("a client has an outbox until it disconnects")
-  replace(edit outbox, Outbox {})
+  Outbox { ..outbox, text: replace(edit outbox.text, "") }
 }
 
 pub fn Outboxes.post(edit self, lobby: Lobby, client: ClientId, notice: Notice) {

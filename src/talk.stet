@@ -12,6 +12,9 @@ const idle_timeout = 60s
 // Without this, one client could fill the disk, or push other players' events out of the log.
 const pause_after_logging = 50ms
 
+// The lines that a broken connection leaves behind get no pauses, so they need a limit instead.
+const max_last_lines = 32
+
 pub const options: listener.Options = listener.Options {
   idle_timeout,
   read_timeout: 60s,
@@ -37,9 +40,18 @@ pub fn handle_connection(edit connection: listener.Connection) {
   }
 
   session = Session { client: Hub.connect() }
+  converse(edit connection, session.client) catch :aborted {
+    hear_last_lines(connection, session.client)
+    fail listener.EndReason.aborted
+  }
+
+  hear_last_lines(connection, session.client)
+}
+
+fn converse(edit connection: listener.Connection, client: ClientId) {
   var last_heard = Clock.monotonic(), was_logged = false
   loop {
-    (outbox, has_joined) = Hub.take_output(session.client)
+    (outbox, has_joined) = Hub.take_output(client)
     connection.send(outbox.text)
     if outbox.is_last { return }
 
@@ -50,18 +62,35 @@ pub fn handle_connection(edit connection: listener.Connection) {
     connection.mark_idle()
     if replace(edit was_logged, false) {
       connection.flush()
-      pause(session.client)
+      pause(client)
       if tasks.is_canceled() { return }
     }
 
     line = connection.read_line_or(
       max_line_size,
-      outboxes.output_signal(session.client),
-      () => Hub.has_output(session.client),
+      outboxes.output_signal(client),
+      () => Hub.has_output(client),
     ) else continue
 
     last_heard = Clock.monotonic()
-    was_logged = Hub.receive(session.client, connection.source(), line)
+    was_logged = Hub.receive(client, connection.source(), line)
+  }
+}
+
+// Passes on the whole lines that have arrived and haven't been read. A Connection reads nothing
+// more once a write has failed, but the system still has them.
+fn hear_last_lines(connection: listener.Connection, client: ClientId) {
+  var input = copy connection.buffered()
+  while input.size < max_last_lines * (max_line_size + "\r\n".size) {
+    if Net.read_some(connection.socket, edit input, 4096) is not :ok(1..) { break }
+  }
+
+  (whole_lines, after_last) = input.cut_last('\n')
+  if after_last is none { return }
+  for typed in whole_lines.split('\n').list().first_items(max_last_lines) {
+    line = typed.strip_suffix("\r") else typed
+    if line.size > max_line_size { return }
+    _ = Hub.receive(client, connection.source(), line)
   }
 }
 
