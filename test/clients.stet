@@ -20,7 +20,7 @@ pub fn start_lobby(port: net.Port, flags: [Text], max_files: Int? = none) -> exe
   server
 }
 
-pub unique type Client { socket: net.Conn, lines: streams.LineReader }
+pub unique type Client { pub readonly socket: net.Conn, lines: streams.LineReader }
 
 pub fn Client.connect(port: net.Port) -> Client { Client.greeted(net.connect("127.0.0.1", port)) }
 

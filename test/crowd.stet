@@ -4,6 +4,8 @@ import exec
 import net
 import random
 import settings
+import sockets { Sockets }
+import tasks
 import ./clients { Client }
 
 const max_files = 128
@@ -114,10 +116,42 @@ fn check_paused_crowd(port: net.Port) {
   stop(server)
 }
 
+// Asks for far more than it has room for, and reads none of it.
+fn visit_without_reading(port: net.Port) -> Client {
+  :ok(socket) = Sockets.open(:ipv4) else panic("there's no socket to be had")
+  _ = Sockets.set_option(socket, :receive_buffer, :number(1024))
+  _ = Sockets.set_option(socket, :segment_size, :number(200))
+  if Sockets.connect(socket, "127.0.0.1", port) is not :connected { panic("couldn't connect") }
+  var stranger = Client.new(socket)
+  _ = stranger.next_line()
+  _ = tasks.all(
+    () => tasks.limit_waits(100ms, () => Net.write(stranger.socket, "status\n".repeat(60_000))),
+    () => tasks.sleep(100ms),
+  )
+  stranger
+}
+
+fn check_crowd_that_does_not_read(port: net.Port) {
+  server = start_small_lobby(port)
+  var ann = visit(port, "join ann 1500"), bob = visit(port, "join bob 1500")
+  token = ann.skip_to("token")
+  var crowd = List.filled_by(max_files, _ => visit_without_reading(port))
+  Net.close(ann.socket)
+  _ = bob.skip_to("dropped")
+  crowd.push(visit_without_reading(port))
+
+  ann = Client.connect(port)
+  ann.send("resume {token}")
+  _ = ann.read("resumed")
+  _ = bob.read("returned")
+  stop(server)
+}
+
 fn main() {
   port = settings.port("PORT") else panic("PORT isn't set")
   for seed in 0..5 { check_random_crowd(port, u32(seed)) }
   check_return_through_crowd(port, _ => "status")
   check_return_through_crowd(port, number => "join p{number} 9000")
   check_paused_crowd(port)
+  check_crowd_that_does_not_read(port)
 }
