@@ -172,28 +172,61 @@ table Origin | address: Str {
   ipv6_proxy | "2606:4700::1111"
 }
 
-// What someone else does with a connection that they then leave open.
-type Habit = silent | asks | half_types | refused | joins
+// What someone else does with a connection that they then leave open. None of them reads.
+type Habit =
+  | silent
+  | asks
+  | half_types
+  | refused
+  | joins
+  | floods
+  | floods_and_joins
+  | floods_then_talks_nonsense
+  | floods_then_overruns
+  | floods_and_is_replaced
+  | keeps_typing
+  | keeps_typing_after_nonsense
 
 type Visitors = List<(Origin, Habit)> where 1 <= it.size <= 4
 
-fn visit_as(habit: Habit, number: Int) -> Client {
+// The answers to a flood don't fit in this network's buffers, so the lobby's write has to wait.
+const narrow_network = fake_net.Faults { ..fake_net.no_faults, buffer_bytes: 1024 }
+const flood: Text = "status\n".repeat(220)
+
+// `token` is for a seat that the visitors pass on from one to the next.
+fn visit_as(habit: Habit, number: Int, edit token: Text) -> Client {
   match habit {
-    :silent => visit("")
+    :silent | :keeps_typing => visit("")
     :asks => visit("status\n")
     :half_types => visit("status\nsta")
     :refused => visit("leave\n".repeat(20))
     :joins => visit("join p{number} 3000\n")
+    :floods => visit(flood)
+    :floods_and_joins => visit("join p{number} 3000\n{flood[..700]}")
+    :floods_then_talks_nonsense => visit("{flood}help\n")
+    :floods_then_overruns => visit("{flood}{"x".repeat(300)}\n")
+    :keeps_typing_after_nonsense => visit("help\n")
+    :floods_and_is_replaced => {
+      var visitor = visit("resume {token}\n")
+      token = visitor.skip_to("token ") else token
+      _ = Net.write(visitor.socket, flood[..700])
+      _ = tasks.sleep(pause_after_logging)
+      visitor
+    }
   }
 }
 
 // The visitors come by turns, until there have been twice as many as the lobby has room for.
 // Meanwhile ann keeps dropping, and has to get in at her first try.
 fn check_returns(home: Origin, visitors: Visitors) {
+  fake_net.Network.set_faults(narrow_network)
   with_small_lobby(128, () => {
     fake_net.at(home.address)
     var (ann, bob, token) = match_ann_and_bob()
-    var cat = visit_and_read("join cat 900"), crowd = List<Client>()
+    var cat = visit_and_read("join cat 900"), crowd = List<(Habit, Client)>()
+    var dan = visit_and_read("join dan 6000")
+    _eve = visit_and_read("join eve 6000")
+    var shared_token = dan.skip_to("token ") else panic("dan wasn't seated")
     for number in 0..160 {
       is_away = number % 10 == 9
       if is_away {
@@ -203,7 +236,13 @@ fn check_returns(home: Origin, visitors: Visitors) {
 
       (origin, habit) = visitors[number % visitors.size]
       fake_net.at(origin.address)
-      crowd.push(visit_as(habit, number))
+      crowd.push((habit, visit_as(habit, number, edit shared_token)))
+      for (other_habit, other) in crowd {
+        if other_habit is :keeps_typing | :keeps_typing_after_nonsense {
+          _ = Net.write_some(other.socket, "\n")
+        }
+      }
+
       _ = tasks.sleep(50ms)
       if not is_away { continue }
 
