@@ -62,7 +62,12 @@ FileLimit is net.ProcessCounters {
 
 // Runs `scene` beside a lobby that may open only this many files. A scene in main.tests never runs
 // out of connections, and has no public addresses.
-fn with_small_lobby(max_files: Int, max_per_address: rules.Quota = 10_000, scene: fn()) {
+fn with_small_lobby(
+  max_files: Int,
+  max_per_address: rules.Quota = 10_000,
+  has_ticks: Bool = true,
+  scene: fn(),
+) {
   with net.ProcessCounters = FileLimit { max_files } {
     room = capacity.share_out(options.effective_max_connections(), 5000)
     quotas = Rules { ..usual, max_players: room.max_players, max_per_address }
@@ -80,7 +85,7 @@ fn with_small_lobby(max_files: Int, max_per_address: rules.Quota = 10_000, scene
             _ => {},
             connection => handle_connection(edit connection),
             send_goodbye,
-            background: hub.keep_time,
+            background: () => if has_ticks { hub.keep_time() },
           )
         },
       )
@@ -288,8 +293,13 @@ type LastWords = List<Typed> where it.size <= 12
 
 // Returns all that's logged and all that bob and cat hear, if ann sends `text` and closes.
 fn outcome_of(text: Str, closes_after: Duration) -> List<Text> {
+  // On this network a reset loses what the lobby hasn't read, as if it had never come. So the text
+  // has to arrive in one piece. test/closing.stet has the real thing.
+  fake_net.Network.set_faults(fake_net.Faults { slow_writes_per_1000: 0 })
   var outcome = List<Text>()
-  with_small_lobby(128, () => {
+
+  // A tick could seat ann in a refill, but only if she stayed for it.
+  with_small_lobby(128, has_ticks: false, () => {
     var (ann, bob, _) = match_ann_and_bob()
     var others: List<Client> = [bob, visit_and_read("join cat 900")]
     _ = tasks.sleep(100ms)
