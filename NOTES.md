@@ -10,7 +10,7 @@
 4. My band never narrows while I wait, and never exceeds the ceiling.
 5. My token is never sent to another connection, or written to the log.
 6. I'm not left waiting when the queue has enough players who fit with me and with each other. This speaks of the players who aren't in an offer. After an offer fails, the lobby has until the next tick.
-7. If I come back within grace, other people's open connections don't keep me out, whatever their address.
+7. If I come back within grace, other people's open connections don't keep me out, whatever their address and whether or not they read.
 8. With the ready check on, I get a seat from the queue only if everyone in my offer, me included, answered that offer in time.
 9. An offer that fails through someone else costs me neither my place in the queue nor my band.
 10. I'm in one offer at most, and it ends by the first tick after its deadline.
@@ -43,7 +43,8 @@
 - A player who drops again before reading the new token from a `resume` can't come back, since the old one is spent.
 - A token that's unknown, used or expired gets the same error.
 - A connection that hasn't joined is closed after a bad token, a line that isn't a command, or a minute of silence. One that has joined isn't. Blank lines are ignored.
-- When seven eighths of the connections that the machine allows are open, each new one closes the oldest that isn't waiting or seated, with `bye full`. If a great many arrive at once, some are turned away until those have closed. That spends no token, so a client should try again.
+- When seven eighths of the connections that the machine allows are open, each new one closes the oldest that isn't waiting or seated, with `bye full`. One that's behind in reading gets 20 ms to take that line, and is then reset. If a great many arrive at once, some are turned away until those have closed. That spends no token, so a client should try again.
+- Once the lobby has closed a connection, it waits less than a second for the client to stop sending, so that its place is soon free.
 - An address may connect as often as it likes, since all players may share a proxy's. One that keeps reconnecting can add its last lines to the log each time, with no pauses, and in a crowded lobby can have others closed before they've typed a command.
 - Any connection is closed if it sends a line of over 256 bytes, stalls for a minute in the middle of one, or falls far behind in reading. That counts as a drop.
 - In a refused command's `line`, the digits of whatever looks like a token's secret are shown as `*`. That's each run of five or more hex digits, if the line's runs have 24 digits in all, or if it follows a token's two numbers, as in `1-1-`. A byte that isn't printable doesn't end a run.

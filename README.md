@@ -130,9 +130,7 @@ The lobby acts on the passing of time in a *tick*, ten times a second. These are
 - An open offer has just enough players to fill its match. A match isn't cancelled while it has an offer.
 - A refused command changes nobody's place, offer or seat, and exactly one event is passed on to be logged.
 
-Those proofs start when the lobby is handed a command. That it's given the right options and time, and each command as it was typed and from the right player, is only tested. They don't promise that a command gets there in time:
-- A player may be unable to connect and `resume`. Strangers who send commands and don't read the answers can keep the server full for longer than the grace period. That's an open bug, in REVIEWS.md.
-- Each refused command delays its connection's next one by 50 ms, so a `ready` that follows many of them can miss its deadline.
+Those proofs start when the lobby is handed a command. That it's given the right options and time, and each command as it was typed and from the right player, is only tested. They don't promise that a command gets there in time. Each refused command delays its connection's next one by 50 ms, so a `ready` that follows many of them can miss its deadline.
 
 These are proved of tokens:
 - A token's secret is 128 bits from the system's random source, and it's matched by the SHA-256 of all of them. That source and that hash are trusted.
@@ -153,6 +151,6 @@ These are only tested:
 - What an offer sends and logs, and that a refill is withdrawn when all its match's players are away.
 - How much and how often a band widens, that ticks come on time, and when a match is refilled or cancelled.
 - Reading and writing lines, noticing a drop, the quotas, that names are unique, slow clients, and how fast a connection can add to the log.
-- That addresses are told apart, and that a player who comes back gets through a crowd that isn't behind in reading. Those are tested on real sockets.
+- That addresses are told apart, that a player who comes back gets through a crowd, whether or not it reads, and that the last lines of a connection count. Those are tested on real sockets too, but public addresses only on a simulated network.
 
 Four lookups in the shared state are checked at run time, as is the overflow of three 64-bit counters. If a bug made one fail, the server would stop.

@@ -16,6 +16,7 @@ pub shared port Hub = State {
   receive,
   has_output,
   is_ending,
+  is_crowded_out,
   take_output,
   disconnect,
   tick,
@@ -72,6 +73,8 @@ pub fn State.receive(edit self, client: ClientId, source: u64, line: [u8]) -> ig
 pub fn State.has_output(self, client: ClientId) -> Bool { @outboxes.has_output(client) }
 
 pub fn State.is_ending(self, client: ClientId) -> Bool { @outboxes.is_ending(client) }
+
+pub fn State.is_crowded_out(self, client: ClientId) -> Bool { @outboxes.is_crowded_out(client) }
 
 // Also returns whether the client has a place in the lobby.
 pub fn State.take_output(edit self, client: ClientId) -> (Outbox, Bool) {

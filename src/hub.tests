@@ -80,6 +80,17 @@ test "in a crowd, each new connection closes the oldest one that hasn't joined" 
   expect state.take_output(clients[2]).0.text == "bye full\n"
 }
 
+test "a connection that's slow to end gives way in its turn, and is picked only once" {
+  var state = new(usual, crowded_at: 3)
+  clients = ["help", "status", "status"].map(line => state.arrive(line).0)
+  for _ in 0..2 {
+    _ = state.connect()
+    for client in clients { _ = state.take_output(client) }
+  }
+
+  expect clients.filter(client => state.is_crowded_out(client)) == clients[..2]
+}
+
 test "an offered player isn't closed to make room" {
   var state = new(Rules { ..usual, ready_check: 10s }, crowded_at: 3)
   clients = ["join ann 1500", "join bob 1500", "status"].map(line => state.arrive(line).0)

@@ -8,9 +8,11 @@ import ./protocol
 
 pub const max_outbox_size = 64 << 10  // A client that falls further behind than this is cut off.
 const output_added = tasks.Notify.new()
+const crowded_out = tasks.Notify.new()
 
-// If `is_last` is set, the connection ends once the text is sent.
-pub data Outbox { text: Text = "", is_last: Bool = false }
+// If `is_last` is set, the connection ends once the text is sent. If it's also crowded out, it
+// ends even if the text can't be.
+pub data Outbox { text: Text = "", is_last: Bool = false, is_crowded_out: Bool = false }
 
 pub type Outboxes { by_client: Map<ClientId, Outbox> = Map(), clients_seen: Int = 0 }
   claim every client, _ in @by_client { Int(client) <= @clients_seen }
@@ -32,6 +34,9 @@ pub fn Outboxes.new() -> Outboxes { Outboxes {} }
 // Is woken whenever `has_output` or `is_ending` becomes true for this client.
 pub fn output_signal(client: ClientId) -> tasks.Notify { output_added.derive(Int(client)) }
 
+// Is woken when `is_crowded_out` becomes true for this client.
+pub fn crowding_signal(client: ClientId) -> tasks.Notify { crowded_out.derive(Int(client)) }
+
 pub fn Outboxes.open(edit self) -> ClientId {
   // No id is given out twice, so a new connection never inherits another's outbox or seat.
   claim old @clients_seen < Int(result) <= @clients_seen
@@ -48,14 +53,15 @@ pub fn Outboxes.close(edit self, client: ClientId) { @by_client.swap_remove(clie
 
 pub fn Outboxes.size(self) -> Size { @by_client.size }
 
-// Passes over the connections that are already ending, too.
+// Passes over those that are already crowded out, but not others that are ending, which may be
+// stuck.
 pub fn Outboxes.oldest_except(self, spared: Set<ClientId>) -> ClientId? {
   claim if result is some(client) { not spared.has(client) }
 
   var oldest: ClientId? = none
   for client, outbox in @by_client {
     if oldest is some(older) and Int(older) < Int(client) { continue }
-    if not outbox.is_last and not spared.has(client) { oldest = client }
+    if not outbox.is_crowded_out and not spared.has(client) { oldest = client }
   }
 
   oldest
@@ -63,6 +69,10 @@ pub fn Outboxes.oldest_except(self, spared: Set<ClientId>) -> ClientId? {
 
 pub fn Outboxes.is_ending(self, client: ClientId) -> Bool {
   @by_client.get(client) is some(outbox) and outbox.is_last
+}
+
+pub fn Outboxes.is_crowded_out(self, client: ClientId) -> Bool {
+  @by_client.get(client) is some(outbox) and outbox.is_crowded_out
 }
 
 pub fn Outboxes.has_output(self, client: ClientId) -> Bool {
@@ -85,11 +95,18 @@ pub fn Outboxes.post(edit self, lobby: Lobby, client: ClientId, notice: Notice) 
   claim changes_only(client, old self, self)
   claim if (old self).of(client) is some(before) and not before.is_last {
     @of(client) is some(after) and after.text == before.text + line_for(notice)
+  } else if notice is :crowded_out and (old self).of(client) is some(ending) {
+    @of(client) == Outbox { ..ending, is_crowded_out: true }
   } else {
     @of(client) == (old self).of(client)
   }
 
   edit outbox = @by_client.get(client) else return
+  if notice is :crowded_out {
+    outbox.is_crowded_out = true
+    crowding_signal(client).wake_all()
+  }
+
   if outbox.is_last { return }
 
   outbox.text.add(line_for(notice))

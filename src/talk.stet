@@ -15,10 +15,19 @@ const pause_after_logging = 50ms
 // The lines that a broken connection leaves behind get no pauses, so they need a limit instead.
 const max_last_lines = 32
 
+// A connection that's crowded out has this long for its `bye full`, which normally takes no wait.
+const time_to_give_way = 20ms
+
 pub const options: listener.Options = listener.Options {
   idle_timeout,
   read_timeout: 60s,
   shutdown_timeout: 4s,
+
+  // The hub can't make room by closing a connection that's in one of these waits, so keep them
+  // short.
+  on_end_timeout: 100ms,
+  close_wait: 100ms,
+
   files_per_connection: 0,
   behind_proxy: true,  // Otherwise a public address may have only half of the connections.
 }
@@ -40,7 +49,10 @@ pub fn handle_connection(edit connection: listener.Connection) {
   }
 
   session = Session { client: Hub.connect() }
-  converse(edit connection, session.client) catch :aborted {
+  tasks.cancel_when(
+    () => converse(edit connection, session.client),
+    () => wait_until_in_the_way(session.client),
+  ) catch :aborted {
     hear_last_lines(connection, session.client)
     fail listener.EndReason.aborted
   }
@@ -48,12 +60,14 @@ pub fn handle_connection(edit connection: listener.Connection) {
   hear_last_lines(connection, session.client)
 }
 
+// However it ends, it leaves no output held back. The listener would wait to send that, and
+// couldn't be made to give way.
 fn converse(edit connection: listener.Connection, client: ClientId) {
   var last_heard = Clock.monotonic(), was_logged = false
   loop {
     (outbox, has_joined) = Hub.take_output(client)
     connection.send(outbox.text)
-    if outbox.is_last { return }
+    if outbox.is_last { return connection.flush() }
 
     // A player may wait or play in silence. TCP keepalive finds one whose connection is dead.
     // The timeout counts from the last input, so leave out the silence before a cancellation.
@@ -66,15 +80,29 @@ fn converse(edit connection: listener.Connection, client: ClientId) {
       if tasks.is_canceled() { return }
     }
 
-    line = connection.read_line_or(
-      max_line_size,
-      outboxes.output_signal(client),
-      () => Hub.has_output(client),
-    ) else continue
-
+    line = next_line(edit connection, client) else continue
     last_heard = Clock.monotonic()
     was_logged = Hub.receive(client, connection.source(), line)
   }
+}
+
+// Returns none if the hub has something to send first.
+fn next_line(edit connection: listener.Connection, client: ClientId) -> List<u8>? {
+  connection.read_line_or(
+    max_line_size,
+    outboxes.output_signal(client),
+    () => Hub.has_output(client),
+  ) catch reason {
+    connection.flush()
+    fail reason
+  }
+}
+
+// Returns once a connection has been crowded out and has had time to close. If it's still open
+// then, it's waiting to write to a client who doesn't read.
+fn wait_until_in_the_way(client: ClientId) {
+  _ = outboxes.crowding_signal(client).wait_until(forever, () => Hub.is_crowded_out(client))
+  _ = tasks.sleep(time_to_give_way)
 }
 
 // Passes on the whole lines that have arrived and haven't been read. A Connection reads nothing

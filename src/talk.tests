@@ -188,6 +188,8 @@ type Habit =
   | floods_and_joins
   | floods_then_talks_nonsense
   | floods_then_overruns
+  | leaves_no_room_for_goodbye
+  | floods_then_stops_sending
   | floods_and_is_replaced
   | keeps_typing
   | keeps_typing_after_nonsense
@@ -195,7 +197,7 @@ type Habit =
 type Visitors = List<(Origin, Habit)> where 1 <= it.size <= 4
 
 // The answers to a flood don't fit in this network's buffers, so the lobby's write has to wait.
-const narrow_network = fake_net.Faults { ..fake_net.no_faults, buffer_bytes: 1024 }
+const narrow_network = fake_net.Faults { buffer_bytes: 1024 }
 const flood: Text = "status\n".repeat(220)
 
 // `token` is for a seat that the visitors pass on from one to the next.
@@ -210,7 +212,13 @@ fn visit_as(habit: Habit, number: Int, edit token: Text) -> Client {
     :floods_and_joins => visit("join p{number} 3000\n{flood[..700]}")
     :floods_then_talks_nonsense => visit("{flood}help\n")
     :floods_then_overruns => visit("{flood}{"x".repeat(300)}\n")
+    :leaves_no_room_for_goodbye => visit("{"status\n".repeat(195)}{"x".repeat(300)}\n")
     :keeps_typing_after_nonsense => visit("help\n")
+    :floods_then_stops_sending => {
+      visitor = visit(flood)
+      Net.shutdown(visitor.socket)
+      visitor
+    }
     :floods_and_is_replaced => {
       var visitor = visit("resume {token}\n")
       token = visitor.skip_to("token ") else token
@@ -265,6 +273,10 @@ fn check_returns(home: Origin, visitors: Visitors) {
 test "no kind of crowd at their own address keeps a player from coming back" with fake_net {
   origin = each(Origin.all)
   check_returns(origin, [(origin, each(Habit.all))])
+}
+
+test "those who wait for room to be told goodbye don't keep a player out of a crowd" with fake_net {
+  check_returns(:loopback, [(:loopback, :asks), (:loopback, :leaves_no_room_for_goodbye)])
 }
 
 test "no mix of addresses and habits keeps a player from coming back" (
