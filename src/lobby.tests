@@ -503,3 +503,29 @@ test "when a thousand offers fail in one tick, those who answered are offered ag
       and offer.group.map(member => Int(member.0)).sorted() == [number, number + 2]
   }
 }
+
+// This is the queue as a mass of failed offers leaves it, before the next tick.
+test "a newcomer between two large crowds is offered a match with the longest waits" {
+  wide = Rules {
+    ..small_lobby(2, 60s).rules,
+    match_size: 32,
+    initial_band: 10_000,
+    max_band: 10_000,
+    max_players: 10_000,
+    max_per_address: 10_000,
+  }
+
+  var lobby = Lobby.new(wide), report = Report.new(), rng = random.new(1)
+  now = Clock.monotonic()
+  runs =
+    List.filled_by(9486, at => (if at / 31 % 2 == 0 { 10_000 } else { 25_001 }) + rng.below(5000))
+  for number, rating in [15_000, 25_000] + runs {
+    player = Player { name: "p{number}", rating, band: 10_000, source: 0 }
+    lobby.queue[ClientId(number)] = Waiter { player, joined_at: now }
+  }
+
+  lobby.join(edit report, ClientId(10_000), "J", 20_000, 0, now)
+  expect lobby.offers.of(ClientId(10_000)) is some(offer)
+    and offer.group.map(member => Int(member.0))
+      == [0] + List.filled_by(30, at => at + 2) + [10_000]
+}
