@@ -529,3 +529,33 @@ test "a newcomer between two large crowds is offered a match with the longest wa
     and offer.group.map(member => Int(member.0))
       == [0] + List.filled_by(30, at => at + 2) + [10_000]
 }
+
+// A search that takes too long fails by stet's limit on a test's steps. test/searching.stet has the
+// limit in seconds.
+test "whatever the crowd, the searches for a newcomer and for the longest waits finish" (
+  seed: u32,
+) {
+  var rng = random.new(seed), report = Report.new()
+  (size, widest) = (2 + rng.below(31), 1000 + rng.below(14_000))
+  narrowest = if rng.below(2) == 0 { widest } else { rng.below(widest) }
+  quotas = Rules { ..small_lobby(2, 60s).rules, max_players: 10_000, max_per_address: 10_000 }
+  var lobby =
+    Lobby.new(Rules { ..quotas, match_size: size, initial_band: narrowest, max_band: widest })
+
+  // Two clusters of ratings, with a gap that's wider than a band. Those who have waited longest are
+  // in the gap, so taking them first often leads to a dead end.
+  (width, gap) = (1 + rng.below(widest / 2), widest + rng.below(widest / 2))
+  stragglers = rng.below(size)
+  now = Clock.monotonic()
+  for number in 0..9999 {
+    clustered = rng.below(2) * (width + gap) + rng.below(width)
+    rating = if number < stragglers { width + rng.below(gap) } else { clustered }
+    band = widest - (widest - narrowest) * number / 9999
+    player = Player { name: "p{number}", rating, band, source: 0 }
+    lobby.queue[ClientId(number)] = Waiter { player, joined_at: now }
+  }
+
+  lobby.join(edit report, ClientId(9999), "J", width + gap / 2, 0, now)
+  lobby.form_matches(edit report, lobby.queue.keys()[..64], now)
+  expect lobby.offers.by_client.size >= 32
+}

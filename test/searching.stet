@@ -58,6 +58,26 @@ fn check_join_between_two_crowds(port: net.Port) {
   if exec.stop(server, :term, 10s) is not :exited(0) { panic("the server didn't stop cleanly") }
 }
 
+// Ratings are spread over several bands' width, and bands widen while a share of the offers fail.
+fn check_widening_crowd(port: net.Port) {
+  server = start_large_lobby(port, [
+    "--size=8",
+    "--band=5000",
+    "--widen-by=2000",
+    "--widen-every=3s",
+    "--max-band=15000",
+  ])
+
+  var rng = random.new(2), bystander = Client.connect(port)
+  crowd = join_all(port, List.filled_by(10_000, _ => rng.below(40_000)))
+  for client in crowd {
+    if rng.below(8) == 0 { client.send("leave") }
+  }
+
+  expect_prompt_answers(edit bystander)
+  if exec.stop(server, :term, 10s) is not :exited(0) { panic("the server didn't stop cleanly") }
+}
+
 fn main() {
   port = settings.port("PORT") else panic("PORT isn't set")
   if listener.Options { files_per_connection: 0 }.effective_max_connections() < connections_needed {
@@ -66,4 +86,5 @@ fn main() {
   }
 
   check_join_between_two_crowds(port)
+  check_widening_crowd(port)
 }
