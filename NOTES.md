@@ -17,6 +17,7 @@
 11. Each refused command adds exactly one line to the log, whatever bytes it holds.
 12. A refused command changes nobody's place, offer or seat.
 13. A `done` or `leave` that reached the lobby counts, even if I close at once. That's within README.md's limit on a connection's last lines.
+14. No crowd within the limits makes the search for partners stop the lobby.
 
 ## Other rules
 - A match forms, or is offered, as soon as a player joins or a band widens. Widening, releasing, refilling, cancelling and timing out offers happen in a tick, ten times a second. But a token or a `ready` is judged at the moment that it arrives.

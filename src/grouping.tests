@@ -1,8 +1,10 @@
+import random
+
 type Small = Int where 0 <= it <= 12
 type Few = Int where 1 <= it <= 4
 type Crowd = List<(Small, Small)> where it.size <= 9
 
-fn rated(rating: Rating, band: players.Band) -> Player {
+fn rated(rating: players.Rating, band: players.Band) -> Player {
   Player { name: "p", rating, band, source: 0 }
 }
 
@@ -48,4 +50,19 @@ test "the search finds the same group as trying every subset" (
   if has_second { core.push(rated(6, 6)) }
   candidates = crowd.map(((rating, band)) => rated(rating, band))
   expect complete(core, candidates, needed) == slow_complete(core, candidates, 0, needed)
+}
+
+test "it finds the same group when ratings are far apart, or at the ends of their range" (
+  seed: u32,
+) {
+  var rng = random.new(seed)
+  for _ in 0..20 {
+    scale = [8, 1000, 100_000][rng.below(3)]
+    from = rng.below(2) * (100_000 - scale)
+    crowd = List.filled_by(16, _ => rated(from + rng.below(scale + 1), rng.below(scale + 1)))
+    (core, candidates, needed) = (crowd[..1 + rng.below(2)], crowd[2..], 1 + rng.below(6))
+    expected = slow_complete(core, candidates, 0, needed)
+    expect complete(core, candidates, needed) == expected
+    expect pick_with_foresight(core, candidates, needed) == expected
+  }
 }

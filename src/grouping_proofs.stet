@@ -14,36 +14,22 @@ pub proof fn no_group_is_missed(core: [Player], candidates: [Player], picks: [Si
   group = core + picks.map(at => candidates[at])
   if group.min_by(player => player.rating) is some(lowest)
       and group.max_by(player => player.rating) is some(highest) {
-    // Everyone is within bands of the two at the ends, so theirs is a spread that the search tries.
-    prove every player in group { covers(player, lowest.rating, highest.rating) }
-    picks_are_counted(candidates, picks, lowest.rating, highest.rating)
+    // Everyone is within bands of the two at the ends, so the search can't rule their spread out.
+    spread = Spread { low: lowest.rating, high: highest.rating }
+    prove every player in group { covers(player, spread) }
+    picks_are_counted(candidates, picks, spread)
   }
 }
 
-proof fn picks_are_counted(candidates: [Player], picks: [Size], low: Rating, high: Rating) {
-  require every at in picks { at < candidates.size and covers(candidates[at], low, high) }
+proof fn picks_are_counted(candidates: [Player], picks: [Size], spread: Spread) {
+  require every at in picks { at < candidates.size and covers(candidates[at], spread) }
   require every i in 0..picks.size {
     every j in 0..i { picks[j] < picks[i] }
   }
 
-  claim candidates.count(player => covers(player, low, high)) >= picks.size
+  claim candidates.count(player => covers(player, spread)) >= picks.size
 
   if picks.last() is some(last) {
-    picks_are_counted(candidates[..last], picks[..picks.size - 1], low, high)
-  }
-}
-
-// So the test of each end by itself rules out no spread that would have worked.
-proof fn each_end_has_enough(
-  core: [Player],
-  candidates: [Player],
-  needed: Size,
-  low: Rating,
-  high: Rating,
-) {
-  require candidates.size <= Size.max_items(), core.size <= Size.max_items()
-  claim if enough_cover(core, candidates, needed, low, high) {
-    could_be_lowest(core, candidates, needed, low)
-      and could_be_highest(core, candidates, needed, high)
+    picks_are_counted(candidates[..last], picks[..picks.size - 1], spread)
   }
 }
