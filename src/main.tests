@@ -1016,6 +1016,19 @@ test "a token that still works is hidden when its line is refused" with scenario
   })
 }
 
+test "nothing after a refused resume is logged, however the token is written" with scenarios {
+  (line, code, logged) = each(
+    ("resume MS0xLTJkM2UzMmE4", "bad_token", "resume ****************"),
+    ("  RESUME 1-1-d3fc 8588", "bad_command", "  RESUME ******** ****"),
+    ("resum 1-1-{"ab12".repeat(8)}", "bad_command", "resum 1-1-{"*".repeat(32)}"),
+  )
+  with_lobby([], () => {
+    since = checkpoint()
+    expect is_error(send("a", "{line}\n"), code)
+    expect since.log_lines() == ["warn: command refused code=\"{code}\" line=\"{logged}\""]
+  })
+}
+
 test "players who are refused at once each get a line and a pause for every refusal"
     with scenarios {
   with_lobby([], () => {
