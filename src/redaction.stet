@@ -17,6 +17,13 @@ spec fn could_be_secret(line: [u8], from: Int, to: Int) -> Bool {
     and every at in from..to { line[at].to_digit(16) is not none }
 }
 
+// Up to `end`, the line is any number of spaces and then `resume`, in any letter case.
+spec fn says_resume(line: [u8], end: Int) -> Bool {
+  6 <= end <= line.size
+    and (every at in 0..end - 6 { line[at] == ' ' })
+    and every at in 0..6 { line[end - 6 + at].lower_ascii() == "resume"[at] }
+}
+
 // Shows a byte that isn't printable ASCII as `?`, and a digit that may be a secret's as `*`.
 pub fn redact(line: [u8]) -> Redacted {
   // Each byte is shown in its place, and only a hex digit is ever hidden.
@@ -29,6 +36,15 @@ pub fn redact(line: [u8]) -> Redacted {
   claim every from: Int, to: Int {
     if could_be_secret(line, from, to) {
       every at in from..to { result.text[at] == '*' }
+    }
+  }
+
+  // Whatever follows `resume`, the log shows only where its spaces are.
+  claim every end: Int {
+    if says_resume(line, end) {
+      every at, byte in line {
+        result.text[at] == if at < end or byte == ' ' { byte } else { '*' }
+      }
     }
   }
 
