@@ -1,14 +1,14 @@
 # Notes
 
 ## Open questions about the spec
-- **Is it right to hide tokens in a refused command's `line`?** The ticket asks for what the client sent, but rule 5 keeps tokens out of the log, and a refused `resume` may hold one that still works. Rule 5 wins, so the log has `line="resume 1-1-********************************"`. It goes by shape, since the lobby doesn't remember spent tokens and can't recognize damaged ones. So a number of 24 digits or more is hidden too, and a token that a client has encoded some other way, or cut into many pieces, isn't.
+None.
 
 ## Rules that must always hold
 1. I'm never matched with someone who is outside my band, or whose band I'm outside.
 2. If my connection drops, my seat stays mine until my grace ends, and only my token takes it back.
 3. A token works once, and only for its own seat.
 4. My band never narrows while I wait, and never exceeds the ceiling.
-5. My token is never sent to another connection, or written to the log.
+5. My token is never sent to another connection, or written to the log. README.md gives the limit on recognizing one in a refused line.
 6. I'm not left waiting when the queue has enough players who fit with me and with each other. This speaks of the players who aren't in an offer. After an offer fails, the lobby has until the next tick.
 7. If I come back within grace, other people's open connections don't keep me out, whatever their address and whether or not they read.
 8. With the ready check on, I get a seat from the queue only if everyone in my offer, me included, answered that offer in time.
@@ -48,7 +48,7 @@
 - Once the lobby has closed a connection, it waits less than a second for the client to stop sending, so that its place is soon free.
 - An address may connect as often as it likes, since all players may share a proxy's. One that keeps reconnecting can add its last lines to the log each time, with no pauses, and in a crowded lobby can have others closed before they've typed a command.
 - Any connection is closed if it sends a line of over 256 bytes, stalls for a minute in the middle of one, or falls far behind in reading. That counts as a drop.
-- In a refused command's `line`, the digits of whatever looks like a token's secret are shown as `*`. That's each run of five or more hex digits, if the line's runs have 24 digits in all, or if it follows a token's two numbers, as in `1-1-`. A byte that isn't printable doesn't end a run.
+- In a refused `line` that doesn't begin with `resume`, such as one with a tab before that word, the digits of whatever looks like a token's secret are shown as `*`. That's each run of five or more hex digits, if the line's runs have 24 digits in all, or if it follows a token's two numbers, as in `1-1-`. A byte that isn't printable doesn't end a run.
 - After a command that's logged, such as one that's refused, or that forms or leaves a match or leaves an offer, the lobby answers and then waits 50 ms before it reads or sends anything more on that connection. The wait ends early if the lobby is closing that connection, so that it can't keep a returning player out.
 - The lines that are left when a connection breaks, or is closed for falling behind in reading, are carried out with no pauses, and any that's refused is logged. A half-typed line is ignored, and so is whatever follows a line that closes the connection. Nothing more is carried out for a connection that has been replaced or closed to make room.
 - A restart forgets every match and token.

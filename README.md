@@ -55,13 +55,15 @@ Each command that's answered with `error` is logged as one warning, so you can s
 
     warn: command refused code="bad_rating" line="join ann 1500.5"
     warn: command refused code="already_joined" player="ann" line="join ann 1600"
-    warn: command refused code="bad_token" line="resume 1-1-********************************"
+    warn: command refused code="bad_token" line="resume ************************************"
 
 - `code` is the code in the answer.
 - `player` is the name under which that connection is waiting, offered or seated, and is left out if there's none.
 - `line` is what the client sent, without its LF or CRLF. A byte that isn't printable ASCII is shown as `?`, a quote as `\x22` and a backslash as `\x5c`.
 
-In any line, the digits of whatever looks like a token's secret are shown as `*`. NOTES.md has the exact rule. A token that a client has encoded some other way, or broken into short groups, is logged in full and may still work, so keep the log private.
+If the line begins with `resume`, in any letter case and after any spaces, each later byte that isn't a space is shown as `*`.
+
+In any other line, tokens are hidden only by their shape, as NOTES.md describes. One that a client has put in such a line, and has encoded some other way or broken into short groups, is logged in full and may still work.
 
 A blank line isn't logged, and nor is one that's too long. If standard error is a pipe whose reader falls behind, lines of every kind are dropped, and a later line says how many.
 
@@ -136,13 +138,14 @@ These are proved of tokens:
 - A token's secret is 128 bits from the system's random source, and it's matched by the SHA-256 of all of them. That source and that hash are trusted.
 - A token is only ever addressed to the client who then has the seat that it opens. It goes into that client's outbox, where its lines wait to be sent, and no other. Only a `token` line spells one out.
 - No two connections are taken for the same client. Each speaks only as itself, from its own address, and is never sent what's in another's outbox. The server library, which carries those bytes, is trusted.
-- When a refused line is prepared for the log, any 24 or more hex digits in a row are hidden. That covers a token as the lobby sent it, whose secret has 32, but not one that a client has reshaped. Nothing but hex digits is hidden, and each byte that isn't printable ASCII becomes `?`.
+- When a refused line that begins with `resume` is prepared for the log, every later byte but a space becomes `*`.
+- In any other refused line, any 24 or more hex digits in a row are hidden. That covers a token as the lobby sent it, whose secret has 32, but not one that a client has reshaped. Nothing but hex digits is hidden there, and each byte that isn't printable ASCII becomes `?`.
 
 The compiler also keeps a token's secret sealed in one module, lets it become text only on its way into an outbox, and lets only src/main.stet and src/journal.stet log. The only texts from clients that are logged are names, which are too short for a token, and refused lines that have been prepared in that way.
 
 These are only tested:
 - The lobby itself gives nothing of a secret away, in the log or in any line but `token`. One test plays each of its histories twice with different secrets, and compares all that's sent and logged.
-- A token is still hidden, but for a few digits, if it's cut short, has a stray byte in it or is sent in UTF-16. A line with nothing like a token in it is shown in full.
+- In a line that doesn't begin with `resume`, a token is still hidden, but for a few digits, if it's cut short, has a stray byte in it or is sent in UTF-16. Such a line with nothing like a token in it is shown in full.
 - A refusal's event is written as one line, with the right code, player and text, and is followed by a pause.
 - Each player who is seated is sent a token, and its text reads back as the same token.
 - A valid `join` is accepted, and a player who stays connected keeps their place until they leave, miss an offer or their match is cancelled.

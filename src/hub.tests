@@ -226,7 +226,8 @@ test "each code is logged as it's answered, and is followed by a pause" {
   expect state.receive(client, 0, line)
   expect state.take_output(client).0.text.starts_with("error {refusal.name} ")
   player = if client == ann { " player=\"ann\"" } else { "" }
-  expect Log.lines == ["warn: command refused code=\"{refusal.name}\"{player} line=\"{line}\""]
+  shown = if refusal is :bad_token { "resume *" } else { line }
+  expect Log.lines == ["warn: command refused code=\"{refusal.name}\"{player} line=\"{shown}\""]
 }
 
 test "a refusal is one printable line in the log, whatever its bytes" (bytes: List<u8>) {

@@ -30,8 +30,8 @@ fn cut_token(reply: Str) -> (Text, Text) {
   (before, (token else panic("no token in {reply}")).trim())
 }
 
-// A token as the log shows it.
-fn hidden(token: Str) -> Text { "{token.cut_last('-').0}-{"*".repeat(32)}" }
+// A token as the log shows it after `resume`.
+fn hidden(token: Str) -> Text { "*".repeat(token.size) }
 
 // Puts ann and bob in a match of two, on connections "a" and "b", and returns their tokens.
 fn match_ann_and_bob() -> (Text, Text) {

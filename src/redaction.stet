@@ -1,5 +1,6 @@
 // Makes a client's line fit for the log. A token in it may be spent, mistyped or cut short and
-// still give a seat away, so secrets are found by their shape, which is 32 hex digits.
+// still give a seat away. So all that follows `resume` is hidden, and in other lines secrets are
+// found by their shape, which is 32 hex digits.
 
 const min_run_digits = 5      // Shorter runs are ratings, or parts of words.
 const min_secret_digits = 24  // That's more than a name has, and leaves 36 bits to guess.
@@ -24,20 +25,16 @@ spec fn says_resume(line: [u8], end: Int) -> Bool {
     and every at in 0..6 { line[end - 6 + at].lower_ascii() == "resume"[at] }
 }
 
-// Shows a byte that isn't printable ASCII as `?`, and a digit that may be a secret's as `*`.
-pub fn redact(line: [u8]) -> Redacted {
-  // Each byte is shown in its place, and only a hex digit is ever hidden.
-  claim result.text.size == line.size and every at, byte in line {
-    result.text[at] == (if 32 <= byte <= 126 { byte } else { '?' })
-      or (result.text[at] == '*' and byte.to_digit(16) is not none)
+// Each byte is shown in its place, and only a hex digit is ever hidden.
+spec fn hides_only_digits(line: [u8], text: [u8]) -> Bool {
+  text.size == line.size and every at, byte in line {
+    text[at] == (if 32 <= byte <= 126 { byte } else { '?' })
+      or (text[at] == '*' and byte.to_digit(16) is not none)
   }
+}
 
-  // No digit of a secret is shown, wherever it is in the line.
-  claim every from: Int, to: Int {
-    if could_be_secret(line, from, to) {
-      every at in from..to { result.text[at] == '*' }
-    }
-  }
+pub fn redact(line: [u8]) -> Redacted {
+  claim result.text.size == line.size
 
   // Whatever follows `resume`, the log shows only where its spaces are.
   claim every end: Int {
@@ -45,6 +42,51 @@ pub fn redact(line: [u8]) -> Redacted {
       every at, byte in line {
         result.text[at] == if at < end or byte == ' ' { byte } else { '*' }
       }
+    }
+  }
+
+  claim (any end: Int { says_resume(line, end) }) or hides_only_digits(line, result.text.bytes)
+
+  // No digit of a secret is shown, wherever it is in the line. The last letter of `resume` is a hex
+  // digit too.
+  claim every from: Int, to: Int {
+    if could_be_secret(line, from, to) {
+      every at in from..to { result.text[at] == '*' or says_resume(line, at + 1) }
+    }
+  }
+
+  Redacted {
+    text: if end_of_resume(line) is some(end) { hide_from(line, end) } else { hide_secrets(line) },
+  }
+}
+
+fn end_of_resume(line: [u8]) -> Size? {
+  claim every end: Int {
+    says_resume(line, end) == (result is some(found) and found == end)
+  }
+
+  start = line.skip(0, " ")
+  word = try line.slice(start, start + "resume".size)
+  if word.equals_no_case_ascii("resume") { start + word.size } else { none }
+}
+
+fn hide_from(line: [u8], start: Size) -> Text {
+  proved require says_resume(line, start)
+
+  var text = ""
+  for at, byte in line {
+    text.push(if at < start or byte == ' ' { byte } else { '*' })
+  }
+
+  text
+}
+
+// Shows a byte that isn't printable ASCII as `?`, and a digit that may be a secret's as `*`.
+fn hide_secrets(line: [u8]) -> Text {
+  claim hides_only_digits(line, result.bytes)
+  claim every from: Int, to: Int {
+    if could_be_secret(line, from, to) {
+      every at in from..to { result[at] == '*' }
     }
   }
 
@@ -64,7 +106,7 @@ pub fn redact(line: [u8]) -> Redacted {
     text.push(if is_hidden { '*' } else if is_printable(byte) { byte } else { '?' })
   }
 
-  Redacted { text }
+  text
 }
 
 spec fn covers(runs: [Run], from: Int, to: Int) -> Bool {
