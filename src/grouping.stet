@@ -84,12 +84,36 @@ fn pick_with_foresight(core: [Player], candidates: [Player], needed: Size) -> Li
   // These are the spreads that the core and the picks all accept, and `workable` is one of them
   // that enough candidates do.
   var allowed = spreads.unlimited
-  for player in core { allowed = allowed.intersection(spreads.accepted_by(player)) }
+  for at, player in core {
+    invariant every spread: Spread {
+      allowed.has(spread) == every done in core[..at] { covers(done, spread) }
+    }
+
+    allowed = allowed.intersection(spreads.accepted_by(player))
+  }
+
   accepted = candidates.map(spreads.accepted_by)
   var workable = try spreads.find_shared(allowed, accepted, needed)
 
   var picks = List<Size>()
   for at, rectangle in accepted {
+    invariant picks.size <= needed and is_group(core, candidates, picks)
+    invariant every pick in picks { pick < at }
+    invariant allowed.has(workable) and accepted.count(each => each.has(workable)) >= needed
+    invariant every spread: Spread {
+      if allowed.has(spread) {
+        (every player in core { covers(player, spread) })
+          and every pick in picks { covers(candidates[pick], spread) }
+      }
+    }
+
+    // Nobody who has been passed over is needed for any spread that could still work.
+    invariant every spread: Spread {
+      if allowed.has(spread) and accepted.count(each => each.has(spread)) >= needed {
+        accepted[..at].count(each => each.has(spread)) <= picks.size
+      }
+    }
+
     if picks.size == needed { break }
     narrowed = allowed.intersection(rectangle)
     if not rectangle.has(workable) {

@@ -38,9 +38,11 @@ fn Spreads.is_empty(self) -> Bool { @min_low > @max_low or @min_high > @max_high
 
 // Finds a spread in `region` that at least `needed` of the rectangles have.
 //
-// Where they disagree, it cuts the region in the middle of the disagreement. That halves it, so the
-// recursion is at most 34 deep, and each side loses some of the rectangles.
+// It cuts the region in the middle of the range that they disagree about. That halves the range, so
+// the recursion is at most 34 deep, and each side loses some of the rectangles.
 pub fn find_shared(region: Spreads, rectangles: [Spreads], needed: Size) -> Spread? {
+  claim terminates
+  decreases max(region.max_low - region.min_low, 0) + max(region.max_high - region.min_high, 0)
   claim if result is some(found) {
     region.has(found) and rectangles.count(each => each.has(found)) >= needed
   } else {
@@ -54,7 +56,15 @@ pub fn find_shared(region: Spreads, rectangles: [Spreads], needed: Size) -> Spre
   if near.size < needed { return none }
 
   var common = region
-  for each in near { common = common.intersection(each) }
+  for at, each in near {
+    invariant common.intersection(region) == common
+    invariant common.min_low <= region.max_low and common.max_low >= region.min_low
+    invariant common.min_high <= region.max_high and common.max_high >= region.min_high
+    invariant every done in near[..at] { common.intersection(done) == common }
+
+    common = common.intersection(each)
+  }
+
   middle = Spread {
     low: (common.min_low + common.max_low) / 2,
     high: (common.min_high + common.max_high) / 2,
@@ -68,5 +78,6 @@ pub fn find_shared(region: Spreads, rectangles: [Spreads], needed: Size) -> Spre
     (Spreads { ..region, max_high: middle.high }, Spreads { ..region, min_high: middle.high + 1 })
   }
 
+  // allow(deep-input): each cut halves a range of ratings
   find_shared(below, near, needed) else find_shared(above, near, needed)
 }
