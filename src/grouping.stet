@@ -15,6 +15,7 @@ pub spec fn within_bands(a: Player, b: Player) -> Bool {
 // favors the earliest candidate, then the next earliest, and so on.
 pub fn complete(core: [Player], candidates: [Player], needed: Size) -> List<Size>? {
   claim if result is some(picks) { picks.size == needed and is_group(core, candidates, picks) }
+  claim if result is some(picks) { favors_earliest(core, candidates, needed, picks) }
   claim if result is none {
     every spread: Spread { not enough_cover(core, candidates, needed, spread) }
   }
@@ -57,14 +58,45 @@ spec fn enough_cover(core: [Player], candidates: [Player], needed: Size, spread:
     and candidates.count(player => covers(player, spread)) >= needed
 }
 
+// A candidate is passed over for a later one only if no group has both them and the picks before
+// them.
+spec fn favors_earliest(core: [Player], candidates: [Player], needed: Size, picks: [Size]) -> Bool {
+  every passed in 0..candidates.size {
+    if not picks.has(passed) and (any pick in picks { pick > passed }) {
+      is_ruled_out(core, candidates, needed, picks, passed)
+    }
+  }
+}
+
+spec fn is_ruled_out(
+  core: [Player],
+  candidates: [Player],
+  needed: Size,
+  picks: [Size],
+  passed: Int,
+) -> Bool {
+  every spread: Spread {
+    if enough_cover(core, candidates, needed, spread)
+        and 0 <= passed < candidates.size
+        and covers(candidates[passed], spread) {
+      any pick in picks { pick < passed and not covers(candidates[pick], spread) }
+    }
+  }
+}
+
 // Takes each candidate who fits with those taken so far. That can miss a group, but no group has
 // earlier candidates than one that it finds.
 fn pick_greedily(core: [Player], candidates: [Player], needed: Size) -> List<Size>? {
   claim if result is some(picks) { picks.size == needed and is_group(core, candidates, picks) }
+  claim if result is some(picks) { favors_earliest(core, candidates, needed, picks) }
 
   if not core.all(player => fits_all(player, core)) { return none }
   var picks = List<Size>()
   for at, candidate in candidates {
+    invariant every passed in 0..at {
+      picks.has(passed) or is_ruled_out(core, candidates, needed, picks, passed)
+    }
+
     if picks.size == needed { break }
     if fits_all(candidate, core) and picks.all(pick => fits(candidate, candidates[pick])) {
       picks.push(at)
@@ -77,6 +109,7 @@ fn pick_greedily(core: [Player], candidates: [Player], needed: Size) -> List<Siz
 // Takes each candidate with whom the group can still be completed.
 fn pick_with_foresight(core: [Player], candidates: [Player], needed: Size) -> List<Size>? {
   claim if result is some(picks) { picks.size == needed and is_group(core, candidates, picks) }
+  claim if result is some(picks) { favors_earliest(core, candidates, needed, picks) }
   claim if result is none {
     every spread: Spread { not enough_cover(core, candidates, needed, spread) }
   }
@@ -99,12 +132,15 @@ fn pick_with_foresight(core: [Player], candidates: [Player], needed: Size) -> Li
   for at, rectangle in accepted {
     invariant picks.size <= needed and is_group(core, candidates, picks)
     invariant every pick in picks { pick < at }
+    invariant every passed in 0..at {
+      picks.has(passed) or is_ruled_out(core, candidates, needed, picks, passed)
+    }
+
     invariant allowed.has(workable) and accepted.count(each => each.has(workable)) >= needed
     invariant every spread: Spread {
-      if allowed.has(spread) {
-        (every player in core { covers(player, spread) })
-          and every pick in picks { covers(candidates[pick], spread) }
-      }
+      allowed.has(spread)
+        == ((every player in core { covers(player, spread) })
+          and every pick in picks { covers(candidates[pick], spread) })
     }
 
     // Nobody who has been passed over is needed for any spread that could still work.
