@@ -20,7 +20,7 @@ None.
 14. No crowd within the limits makes the search for partners stop the lobby.
 
 ## Other rules
-- A match forms, or is offered, as soon as a player joins or a band widens. Widening, releasing, refilling, cancelling and timing out offers happen in a tick, ten times a second. But a token or a `ready` is judged at the moment that it arrives.
+- A match forms, or is offered, as soon as a player joins or a band widens. Widening, releasing, refilling, cancelling and timing out offers happen in a tick, ten times a second. But a token or a `ready` is judged at the moment that the lobby reads it.
 - Where there's a choice of partners, those who have waited longest win, and not the closest in rating. The choice is that of the player who has just joined, whose band has just widened, or whose offer was just withdrawn. If there are several in one tick, the one who has waited longest chooses first. They may match each other, and leave out someone who has waited longer and now fits one of them.
 - Short-handed matches are refilled from the queue, oldest match first, before any new match forms in that tick.
 - A newcomer who can form a match does so at once, even if a short-handed match would have taken them, or one of their partners, a moment later.
@@ -35,7 +35,7 @@ None.
 - An offer that fails after its deadline has timed out, even if someone leaves or drops before the tick. Those who hadn't answered get `missed`.
 - The tick that times an offer out also looks again for the rest, and cancels a match that has run out of time.
 - A player who keeps failing offers may join again at once, since they could dodge any wait under a new name.
-- A `ready` counts for the offer that its sender is in when it arrives.
+- A command counts from when the lobby reads it, after any pause. So a `ready` is for the offer that its sender is in then, and a delayed one may answer an offer that was made meanwhile.
 - A match whose `--refill-wait` has run out is still offered a refill, until an offer fails after that time with no seat held. It then gets no other, even if a drop before the next tick puts its cancellation off.
 - The players of a cancelled match stay connected, and have to join again.
 - Names and ratings are taken on trust, since there are no accounts.

@@ -132,7 +132,7 @@ The lobby acts on the passing of time in a *tick*, ten times a second. These are
 - An open offer has just enough players to fill its match. A match isn't cancelled while it has an offer.
 - A refused command changes nobody's place, offer or seat, and exactly one event is passed on to be logged.
 
-Those proofs start when the lobby is handed a command. That it's given the right options and time, and each command as it was typed and from the right player, is only tested. They don't promise that a command gets there in time. Each refused command delays its connection's next one by 50 ms, so a `ready` that follows many of them can miss its deadline.
+Those proofs start when the lobby is handed a command. That it's given the right options and time, and each command as it was typed and from the right player, is only tested. They don't promise that a command gets there in time. A command counts from when the lobby reads it, and each one that's refused delays its connection's next by 50 ms. So a `ready` that follows many of them can miss its deadline, or answer an offer that was made meanwhile.
 
 These are proved of tokens:
 - A token's secret is 128 bits from the system's random source, and it's matched by the SHA-256 of all of them. That source and that hash are trusted.

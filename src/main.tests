@@ -817,6 +817,15 @@ test "players who were silent for a long offer have a minute to join again" with
   })
 }
 
+test "a ready that waits behind pauses answers an offer that's made meanwhile" with scenarios {
+  with_ready_check([], () => {
+    _ = say("a", "join ann 1500\n{"ready\n".repeat(20)}")
+    _ = say("b", "join bob 1520\n")
+    wait(1s)
+    expect cut_token(say("b", "ready\n")).0.ends_with("ready 2 of 2\nmatched 1 ann:1500 bob:1520\n")
+  })
+}
+
 // Seats these players at 1500, each on a connection of their own name. Returns their tokens.
 fn seat_when_ready(names: [Str]) -> List<Text> {
   for name in names { _ = say(name, "join {name} 1500\n") }
