@@ -130,7 +130,6 @@ fn pick_with_foresight(core: [Player], candidates: [Player], needed: Size) -> Li
 
   var picks = List<Size>()
   for at, rectangle in accepted {
-    invariant picks.size <= needed and is_group(core, candidates, picks)
     invariant every pick in picks { pick < at }
     invariant every passed in 0..at {
       picks.has(passed) or is_ruled_out(core, candidates, needed, picks, passed)

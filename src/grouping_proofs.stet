@@ -14,8 +14,9 @@ pub proof fn no_group_is_missed(core: [Player], candidates: [Player], picks: [Si
   group = core + picks.map(at => candidates[at])
   if group.min_by(player => player.rating) is some(lowest)
       and group.max_by(player => player.rating) is some(highest) {
-    // Everyone is within bands of the two at the ends, so the search can't rule their spread out.
     spread = Spread { low: lowest.rating, high: highest.rating }
+
+    // Everyone is within bands of the two at the ends, so the search can't rule their spread out.
     prove every player in group { covers(player, spread) }
     picks_are_counted(candidates, picks, spread)
   }
