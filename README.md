@@ -123,7 +123,7 @@ The lobby acts on the passing of time in a *tick*, ten times a second. These are
 - A token is accepted exactly when it's the seat's own, the seat's grace hasn't ended, and its sender isn't already waiting or seated. It restores that seat, touches no other, and never works again.
 - A player's `leave`, `done` or drop doesn't itself change anyone else's seat, or take them out of the queue, unless they had already missed an offer's deadline.
 - A band never narrows while its player waits, and never exceeds the ceiling.
-- When the lobby closes a connection to make room for a new one, it's never that of a player who is waiting or seated.
+- When the lobby picks a connection to close to make room for a new one, it's never that of a player who is waiting or seated. That only the one it picks is closed is only tested.
 - The search for partners never misses a group that fits, among the players that it's given. It passes one of them over for a later one only if no group has both that player and those already picked.
 - In a tick, refills are tried before any new match. A player who joins between ticks can still form a new match first.
 - With the ready check on, a player gets a seat from the queue only when everyone in their offer has answered it before its deadline. A `ready` is accepted exactly when its sender has an offer whose deadline hasn't come. It counts for that player and that offer alone.
@@ -150,7 +150,7 @@ These are only tested:
 - Each player who is seated is sent a token, and its text reads back as the same token.
 - A valid `join` is accepted, and a player who stays connected keeps their place until they leave, miss an offer or their match is cancelled.
 - The search is run whenever a group could form, on everyone who could be in it, and with the longest waits first.
-- That the search is quick. A few crowds of the largest size have to be answered within 2 seconds on real sockets, and many more have to finish within a limit on steps.
+- That the search is quick. In two crowds of the largest size, answers have to come within 2 seconds on real sockets, and searches in many more have to finish within a limit on steps.
 - That an offer lasts `--ready-check`, that the last answer seats everyone, and that a failed offer leaves the queue in order, removes those who missed it, and is followed by another search.
 - What an offer sends and logs, and that a refill is withdrawn when all its match's players are away.
 - How much and how often a band widens, that ticks come on time, and when a match is refilled or cancelled.
