@@ -1054,3 +1054,99 @@ test "players who are refused at once each get a line and a pause for every refu
     }
   })
 }
+
+test "tabs separate words, a rating may have leading zeros, and a command is in lower case"
+    with scenarios {
+  with_lobby([], () => {
+    since = checkpoint()
+    expect send("a", "join\tann\t01500\n") == "queued ann 1500 band 50\n"
+    _ = receive("b")
+    reply = write_bytes("b", "JOIN bob 1500\n", 200ms)
+    expect is_error(reply.bytes().utf8_lossy(), "bad_command") and reply.is_closed()
+    expect is_error(send("c", "\tresume nonsense\n"), "bad_token")
+    expect since.was_logged(`line="?resume nonsense"`)
+  })
+}
+
+test "a roster has capitals first, in the answer and in the log" with scenarios {
+  with_lobby([], () => {
+    since = checkpoint()
+    _ = send("b", "join bob 1500\n")
+    expect cut_token(send("z", "join Zed 1500\n")).0
+      == "queued Zed 1500 band 50\nmatched 1 Zed:1500 bob:1500\n"
+    expect cut_token(receive("b")).0 == "matched 1 Zed:1500 bob:1500\n"
+    expect since.was_logged(`players="Zed:1500 bob:1500"`)
+  })
+}
+
+// Seats these players at 1500, each on a connection of their own name. Returns their tokens.
+fn seat(names: [Str]) -> List<Text> {
+  replies = names.map(name => send(name, "join {name} 1500\n"))
+  List.filled_by(names.size, at => cut_token(replies[at] + receive(names[at])).1)
+}
+
+test "a token works in capitals, and replacing a connection isn't a drop" with scenarios {
+  with_lobby([], () => {
+    anns = seat(["ann", "bob"])[0]
+    since = checkpoint()
+    (reply, token) = cut_token(send("ann2", "resume {anns.upper_ascii()}\n"))
+    expect reply == "resumed 1 ann:1500 bob:1500\n" and token.starts_with("1-3-")
+    expect receive("ann") == "bye replaced\n" and receive("bob") == ""
+    expect since.log_lines() == [`info: player reconnected match=1 player="ann"`]
+  })
+}
+
+test "a player may refill the match that they just left" with scenarios {
+  with_lobby([], () => {
+    _ = seat(["ann", "bob"])
+    expect send("ann", "leave\n") == "left\n"
+    wait(200ms)
+    (reply, token) = cut_token(send("ann", "join ann 1500\n") + receive("ann"))
+    expect reply == "queued ann 1500 band 50\nmatched 1 ann:1500 bob:1500\n"
+    expect token.starts_with("1-3-")
+    expect receive("bob") == "released ann\nrefilled 1 ann:1500 bob:1500\n"
+  })
+}
+
+test "with no refill wait, a match is still refilled if someone is already waiting" with scenarios {
+  with_lobby(["--refill-wait", "0s"], () => {
+    _ = seat(["ann", "bob"])
+    _ = send("cat", "join cat 1500\n")
+    _ = send("ann", "leave\n")
+    wait(100ms)
+    expect receive("bob") == "released ann\nrefilled 1 bob:1500 cat:1500\n"
+    _ = send("cat", "leave\n")
+    wait(100ms)
+    expect receive("bob") == "released cat\ncancelled 1\n"
+  })
+}
+
+test "a held seat puts a cancellation off only until its player is back" with scenarios {
+  with_lobby(["--size", "3", "--refill-wait", "1s"], () => {
+    anns = seat(["ann", "bob", "cat"])[0]
+    close("ann")
+    wait(10ms)
+    _ = send("bob", "leave\n")
+    wait(2s)
+    expect receive("cat") == "dropped ann held 30s\nreleased bob\n"
+
+    reply = send("ann2", "resume {anns}\n") + receive("ann2")
+    expect reply.lines() is ["resumed 1 ann:1500 cat:1500", token_line, "cancelled 1"]
+      and token_line.starts_with("token ")
+    expect receive("cat") == "returned ann\ncancelled 1\n"
+  })
+}
+
+test "a join with several faults is refused for the first of them" with scenarios {
+  (max_players, code) = each(("2", "lobby_full"), ("5000", "address_full"))
+  with_lobby(["--max-players", max_players, "--max-per-address", "2"], () => {
+    _ = send("a", "join ann 1500\n")
+    _ = send("b", "join bob 9000\n")
+    expect is_error(send("a", "join a:b x\n"), "bad_name")
+    expect is_error(send("a", "join bob 1\n"), "already_joined")
+    _ = receive("c")
+    reply = write_bytes("c", "join ann 1500\n", 200ms)
+    expect is_error(reply.bytes().utf8_lossy(), code) and not reply.is_closed()
+    expect not is_closed("c")
+  })
+}

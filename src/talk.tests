@@ -170,6 +170,19 @@ test "--max-per-address still counts each public address by itself" with fake_ne
   })
 }
 
+test "a player who closes only their sending side has dropped" with fake_net {
+  with_small_lobby(128, () => {
+    var (ann, bob, token) = match_ann_and_bob()
+    _ = bob.skip_to("token ")
+    Net.shutdown(ann.socket)
+    expect not tasks.limit_waits(1s, () => ann.socket.next_line(edit ann.lines))
+    expect bob.skip_to("") == "dropped ann held 30s"
+
+    ann = visit("resume {token}\n")
+    expect ann.skip_to("resumed ") == "1 ann:1500 bob:1500"
+  })
+}
+
 table Origin | address: Str {
   loopback   | "127.0.0.1"
   office     | "10.1.2.3"
