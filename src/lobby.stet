@@ -1,4 +1,6 @@
-// The lobby's state, and the rules for changing it. Nothing here waits or touches a socket.
+// The lobby's state, and what each command does to it. Nothing here waits or touches a socket.
+part lobby/lookups, lobby/seating, lobby/specs, lobby/ticks, lobby/withdrawing
+
 import ./grouping { within_bands }
 import ./journal { OfferFailure }
 import ./matches { Match, Seat }
@@ -73,197 +75,7 @@ pub type Lobby {
     if @rules.ready_check > 0s { gives_no_seat(old self, self) }
   }
 
-// The group would exactly fill a new match, or a match whose players they all fit.
-spec fn Lobby.has_room_for(self, purpose: Purpose, group: [(ClientId, Player)]) -> Bool {
-  match purpose {
-    :new_match(_) => group.size == @rules.match_size
-    :refill(id) => @matches.get(id) is some(game)
-      and game.seats.size > 0
-      and game.seats.size + group.size == @rules.match_size
-      and every member in group {
-        every _, seat in game.seats { within_bands(member.1, seat.player) }
-      }
-  }
-}
-
-// The group's players are waiting, just as it describes them, and no offer stands in their way.
-spec fn Lobby.may_seat(self, purpose: Purpose, group: [(ClientId, Player)]) -> Bool {
-  offers.is_sound(purpose, group)
-    and @has_room_for(purpose, group)
-    and not @offers.by_purpose.has(purpose)
-    and every member in group {
-      not @offers.by_client.has(member.0)
-        and @queue.get(member.0) is some(waiter)
-        and waiter.player == member.1
-    }
-}
-
-spec fn gives_no_seat(before: Lobby, after: Lobby) -> Bool {
-  every id, game in after.matches {
-    every serial, _ in game.seats { before.seat_at(id, serial) is not none }
-  }
-}
-
-spec fn keeps_seats(before: Lobby, after: Lobby) -> Bool {
-  (every id: MatchId { after.matches.has(id) == before.matches.has(id) })
-    and after.matches_formed == before.matches_formed
-    and every id, game in after.matches {
-      before.matches.get(id) is some(earlier)
-        and identical(game.seats, earlier.seats)
-        and game.tokens_issued == earlier.tokens_issued
-    }
-}
-
-// Each player who was waiting still is, as they were, unless they've missed an offer's deadline.
-spec fn keeps_waiters(before: Lobby, after: Lobby, now: MonotonicTime, except: ClientId?) -> Bool {
-  every client, waiter in before.queue {
-    except == client or after.queue.get(client) == waiter or before.offers.has_missed(client, now)
-  }
-}
-
-// At the very end of the clock's range, even a new offer has no later time for its deadline.
-spec fn has_no_overdue_offers(lobby: Lobby, now: MonotonicTime) -> Bool {
-  every _, offer in lobby.offers.by_purpose {
-    now < offer.deadline or now == MonotonicTime.distant_future()
-  }
-}
-
-// No match that has an offer is about to lose a held seat.
-spec fn refills_outlast(lobby: Lobby, now: MonotonicTime) -> Bool {
-  every id, game in lobby.matches {
-    if lobby.offers.is_refilling(id) {
-      every _, seat in game.seats { not (seat.occupant is :held(until) and until <= now) }
-    }
-  }
-}
-
-spec fn no_band_narrows(before: Map<ClientId, Waiter>, after: Map<ClientId, Waiter>) -> Bool {
-  every client, waiter in after {
-    if before.get(client) is some(earlier) { earlier.player.band <= waiter.player.band }
-  }
-}
-
-spec fn Lobby.seat_at(self, id: MatchId, serial: Serial) -> Seat? {
-  if @matches.get(id) is some(game) { game.seats.get(serial) } else { none }
-}
-
-// Each seat whose grace lasts past `now` is still in its match, with the same player and token.
-spec fn keeps_held_seats(before: Lobby, after: Lobby, now: MonotonicTime) -> Bool {
-  every id, game in before.matches {
-    every serial, seat in game.seats {
-      if seat.occupant is :held(until) and now < until { after.seat_at(id, serial) == seat }
-    }
-  }
-}
-
-// Each seat that's new has a match or a serial that was never used before.
-spec fn no_token_revives(before: Lobby, after: Lobby) -> Bool {
-  after.matches_formed >= before.matches_formed and every id, game in after.matches {
-    if before.matches.get(id) is some(earlier) {
-      matches.follows(earlier, game)
-    } else {
-      id > before.matches_formed
-    }
-  }
-}
-
-// Each seat that's new went to a client who was waiting, and has the band that they then had.
-spec fn seats_only_waiters(before: Lobby, after: Lobby) -> Bool {
-  every id, game in after.matches {
-    every serial, seat in game.seats {
-      before.seat_at(id, serial) == seat
-        or (seat.occupant is :present(client)
-          and before.queue.get(client) is some(waiter)
-          and waiter.player == seat.player)
-    }
-  }
-}
-
-// `player` is this waiter, with the band that their wait has earned by `now`.
-spec fn is_widened(waiter: Waiter, player: Player, rules: Rules, now: MonotonicTime) -> Bool {
-  player.band == max(waiter.player.band, rules.band_after(now - waiter.joined_at))
-    and player == Player { ..waiter.player, band: player.band }
-}
-
-spec fn has_no_expired_seats(lobby: Lobby, now: MonotonicTime) -> Bool {
-  every _, game in lobby.matches {
-    every _, seat in game.seats { not (seat.occupant is :held(until) and until <= now) }
-  }
-}
-
-// Apart from this client's, each seat is as it was, and nobody loses their place through them.
-spec fn leaves_others_alone(
-  client: ClientId,
-  before: Lobby,
-  after: Lobby,
-  now: MonotonicTime,
-) -> Bool {
-  keeps_waiters(before, after, now, except: client) and every id, game in before.matches {
-    every serial, seat in game.seats {
-      seat.occupant == :present(client) or after.seat_at(id, serial) == seat
-    }
-  }
-}
-
-// The client is connected, and has the seat that this token opens.
-pub spec fn Lobby.is_in_seat_of(self, client: ClientId, token: Token) -> Bool {
-  @seat_at(token.match_id, token.serial) is some(seat)
-    and seat.fingerprint == token.fingerprint
-    and seat.occupant == :present(client)
-}
-
-pub spec fn Lobby.honors(self, grant: Grant) -> Bool {
-  @matches.get(grant.match_id) is some(game) and game.honors(grant)
-}
-
-// Each token in the report is addressed to the client who is now in the seat that it opens.
-pub spec fn Lobby.may_send(self, report: Report) -> Bool {
-  every grant in report.grants() { @honors(grant) }
-}
-
-// Likewise, and those seats are in full matches, so no cancellation will take them away.
-spec fn Lobby.has_filled(self, report: Report) -> Bool {
-  every grant in report.grants() {
-    @matches.get(grant.match_id) is some(game) and game.honors(grant) and game.is_full()
-  }
-}
-
 pub fn Lobby.new(rules: Rules) -> Lobby { Lobby { rules } }
-
-pub fn Lobby.has_joined(self, client: ClientId) -> Bool {
-  claim result == (@queue.has(client) or any _, game in @matches { game.has_client(client) })
-
-  @queue.has(client) or @seat_of(client) is not none
-}
-
-// The name under which this client is waiting, offered or seated.
-pub fn Lobby.name_of(self, client: ClientId) -> Name? {
-  claim (result is not none) == @has_joined(client)
-
-  if @queue.get(client) is some(waiter) { return waiter.player.name }
-  (id, serial) = try @seat_of(client)
-  @matches[id].seats[serial].player.name
-}
-
-pub fn Lobby.joined_clients(self) -> Set<ClientId> {
-  claim every client: ClientId {
-    result.has(client)
-      == (@queue.has(client) or any _, game in @matches { game.has_client(client) })
-  }
-
-  var clients = Set.of(@queue.keys())
-  for _, game in @matches {
-    invariant every client: ClientId {
-      clients.has(client)
-        == (@queue.has(client)
-          or any id, done in @matches { not _rest.has(id) and done.has_client(client) })
-    }
-
-    clients.extend(game.clients())
-  }
-
-  clients
-}
 
 pub fn Lobby.join(
   edit self,
@@ -435,381 +247,6 @@ pub fn Lobby.disconnect(edit self, edit report: Report, client: ClientId, now: M
   if not @matches[id].wants_refill() { @fail_refill(edit report, id, serial, :all_away, now) }
 }
 
-// Does all that the passing of time calls for.
-pub fn Lobby.advance(edit self, edit report: Report, now: MonotonicTime) {
-  claim if (old report).grants() == [] { @may_send(report) }
-  claim keeps_held_seats(old self, self, now)
-
-  // Whoever is seated was waiting, and has the band that their wait has earned.
-  claim every id, game in @matches {
-    every serial, seat in game.seats {
-      (old self).seat_at(id, serial) == seat
-        or (seat.occupant is :present(client)
-          and (old @queue).get(client) is some(waiter)
-          and is_widened(waiter, seat.player, @rules, now))
-    }
-  }
-
-  // So has whoever still waits, and no seat is held past its grace.
-  claim every client, waiter in @queue {
-    (old @queue).get(client) is some(earlier) and is_widened(earlier, waiter.player, @rules, now)
-  }
-
-  claim has_no_expired_seats(self, now)
-
-  // No offer outlasts its deadline, and one that fails takes only those who missed it out of the
-  // queue.
-  claim has_no_overdue_offers(self, now)
-  claim if @rules.ready_check > 0s {
-    every client, earlier in old @queue {
-      (old @offers).has_missed(client, now)
-        or (@queue.get(client) is some(waiter) and waiter.joined_at == earlier.joined_at)
-    }
-  }
-
-  // Short-handed matches get the first pick of the queue.
-  claim before Lobby.try_to_match { Lobby.refill_matches returned _ }
-
-  @expire_offers(edit report, now)
-  prove keeps_held_seats(old self, self, now), no_token_revives(old self, self)
-  widened = @widen_bands(edit report, now)
-  spec with_bands = self
-  prove every id, game in @matches {
-    every serial, seat in game.seats { (old self).seat_at(id, serial) == seat }
-  }
-
-  prove every client, waiter in @queue {
-    (old @queue).get(client) is some(earlier) and is_widened(earlier, waiter.player, @rules, now)
-  }
-
-  @release_expired_seats(edit report, now)
-  prove keeps_held_seats(old self, self, now), no_token_revives(old self, self)
-  prove seats_only_waiters(with_bands, self), has_no_expired_seats(self, now)
-  prove every client, waiter in @queue { with_bands.queue.get(client) == waiter }
-  @refill_matches(edit report, now)
-  prove if @rules.ready_check > 0s { gives_no_seat(old self, self) }
-  prove every id, _ in @matches { (old @matches).has(id) }
-  prove keeps_held_seats(old self, self, now), no_token_revives(old self, self)
-  prove seats_only_waiters(with_bands, self), has_no_expired_seats(self, now)
-  prove every client, waiter in @queue { with_bands.queue.get(client) == waiter }
-  @cancel_matches(edit report, now)
-  prove if @rules.ready_check > 0s { gives_no_seat(old self, self) }
-  prove every id, _ in @matches { (old @matches).has(id) }
-  prove keeps_held_seats(old self, self, now), no_token_revives(old self, self)
-  prove seats_only_waiters(with_bands, self), has_no_expired_seats(self, now)
-  prove every client, waiter in @queue { with_bands.queue.get(client) == waiter }
-
-  // No match could form before, so any that can now includes a player whose band has widened, or
-  // whose offer was withdrawn.
-  choosers = @offers.take_withdrawn().union(Set.of(widened))
-  @form_matches(edit report, @queue.keys().filter(client => choosers.has(client)), now)
-  prove seats_only_waiters(with_bands, self)
-  prove if @rules.ready_check > 0s { gives_no_seat(old self, self) }
-  prove no_token_revives(old self, self)
-}
-
-// Fails each offer whose time has run out, or whose match is about to lose a held seat.
-fn Lobby.expire_offers(edit self, edit report: Report, now: MonotonicTime) {
-  claim has_no_overdue_offers(self, now) and refills_outlast(self, now)
-  claim keeps_seats(old self, self) and keeps_waiters(old self, self, now, except: none)
-  claim report.grants() == (old report).grants()
-
-  purposes = @offers.by_purpose.keys()
-  for at, purpose in purposes {
-    invariant @rules == old @rules and report.grants() == (old report).grants()
-    invariant keeps_seats(old self, self) and keeps_waiters(old self, self, now, except: none)
-    invariant every other, waiter in @queue { (old @queue).get(other) == waiter }
-    invariant every other, offer in @offers.by_purpose {
-      identical((old @offers).by_purpose.get(other), offer)
-    }
-
-    invariant every later in at..purposes.size { @offers.by_purpose.has(purposes[later]) }
-    invariant every done in purposes[..at] {
-      if @offers.by_purpose.get(done) is some(offer) {
-        now < offer.deadline
-          and if done is :refill(id) and @matches.get(id) is some(game) {
-            every _, seat in game.seats { not (seat.occupant is :held(until) and until <= now) }
-          }
-      }
-    }
-
-    if @offers.by_purpose[purpose].is_overdue(now) {
-      @fail_offer(edit report, purpose, Cause { why: :missed }, now)
-    } else if purpose is :refill(id) {
-      who = @matches[id].expired_names(now)
-      if not who.is_empty() {
-        @fail_offer(edit report, purpose, Cause { why: :seat_released, who }, now)
-      }
-    }
-  }
-}
-
-fn Lobby.release_expired_seats(edit self, edit report: Report, now: MonotonicTime) {
-  proved require refills_outlast(self, now)
-  claim has_no_expired_seats(self, now)
-  claim identical(@offers, old @offers) and identical(@queue, old @queue)
-  claim report.grants() == (old report).grants()
-  claim keeps_held_seats(old self, self, now)
-
-  for _, edit game in @matches { game.release_expired(edit report, now) }
-}
-
-fn Lobby.refill_matches(edit self, edit report: Report, now: MonotonicTime) {
-  claim if (old self).has_filled(old report) { @has_filled(report) }
-  claim if has_no_overdue_offers(old self, now) { has_no_overdue_offers(self, now) }
-  claim if @rules.ready_check > 0s { identical(@queue, old @queue) }
-  claim every id, _ in @matches { (old @matches).has(id) }
-
-  for id in @matches.keys() {
-    invariant if @rules.ready_check > 0s {
-      identical(@queue, old @queue) and identical(@matches, old @matches)
-    }
-
-    invariant if has_no_overdue_offers(old self, now) { has_no_overdue_offers(self, now) }
-    invariant seats_only_waiters(old self, self)
-    invariant every other, waiter in @queue { (old @queue).get(other) == waiter }
-    invariant no_token_revives(old self, self)
-    invariant keeps_held_seats(old self, self, MonotonicTime.distant_past())
-    invariant @rules == old @rules
-    invariant every each_id, _ in @matches { (old @matches).has(each_id) }
-
-    @try_to_refill(edit report, id, now)
-  }
-}
-
-fn Lobby.cancel_matches(edit self, edit report: Report, now: MonotonicTime) {
-  claim report.grants() == (old report).grants()
-  claim identical(@offers, old @offers) and identical(@queue, old @queue)
-  claim every id, _ in @matches { (old @matches).has(id) }
-  claim every id, game in old @matches {
-    if game.is_full() and not game.seats.is_empty() { identical(@matches.get(id), game) }
-  }
-
-  for id, edit game in @matches {
-    if game.is_due_to_cancel(now, @rules.refill_wait) and not @offers.is_refilling(id) {
-      game.cancel(edit report)
-    }
-  }
-
-  prove every id, earlier in old @matches {
-    @matches.get(id) is some(game)
-      and (identical(game, earlier)
-        or (earlier.is_due_to_cancel(now, @rules.refill_wait) and game.seats.is_empty()))
-  }
-
-  @matches.retain((_, game) => not game.seats.is_empty())
-}
-
-fn Lobby.form_matches(edit self, edit report: Report, clients: [ClientId], now: MonotonicTime) {
-  claim if (old self).may_send(old report) { @may_send(report) }
-  claim if has_no_overdue_offers(old self, now) { has_no_overdue_offers(self, now) }
-  claim if @rules.ready_check > 0s { identical(@queue, old @queue) }
-
-  for client in clients {
-    invariant if @rules.ready_check > 0s {
-      identical(@queue, old @queue) and identical(@matches, old @matches)
-    }
-
-    invariant if has_no_overdue_offers(old self, now) { has_no_overdue_offers(self, now) }
-    invariant seats_only_waiters(old self, self)
-    invariant every other, waiter in @queue { (old @queue).get(other) == waiter }
-    invariant no_token_revives(old self, self)
-    invariant keeps_held_seats(old self, self, MonotonicTime.distant_past())
-    invariant @rules == old @rules
-    invariant every id, game in @matches {
-      if (old @matches).get(id) is some(earlier) {
-        identical(game, earlier)
-      } else {
-        game.seats.size == @rules.match_size
-      }
-    }
-
-    @try_to_match(edit report, client, now)
-  }
-}
-
-// Returns the clients whose bands changed.
-fn Lobby.widen_bands(edit self, edit report: Report, now: MonotonicTime) -> List<ClientId> {
-  claim every client, waiter in @queue {
-    (old @queue).get(client) is some(earlier) and is_widened(earlier, waiter.player, @rules, now)
-  }
-
-  claim report.grants() == (old report).grants()
-
-  var widened = List<ClientId>()
-  for client, edit waiter in @queue {
-    band = @rules.band_after(now - waiter.joined_at)
-    if band > waiter.player.band {
-      waiter.player.band = band
-      report.tell(client, :widened(band))
-      widened.push(client)
-    }
-  }
-
-  widened
-}
-
-// Forms a match around this client, or offers one, if it's still free and enough others fit.
-fn Lobby.try_to_match(edit self, edit report: Report, client: ClientId, now: MonotonicTime) {
-  claim if (old self).may_send(old report) { @may_send(report) }
-  claim every id, game in old @matches { identical(@matches.get(id), game) }
-  claim if has_no_overdue_offers(old self, now) { has_no_overdue_offers(self, now) }
-  claim if @rules.ready_check > 0s {
-    identical(@queue, old @queue) and identical(@matches, old @matches)
-  }
-
-  waiter = @queue.get(client) else return
-  if @offers.by_client.has(client) { return }
-  var group = @pick_waiters([waiter.player], @rules.match_size - 1, except: client) else return
-  group.push((client, waiter.player))
-  @offer_or_seat(edit report, :new_match(client), group, now)
-}
-
-fn Lobby.offer_or_seat(
-  edit self,
-  edit report: Report,
-  purpose: Purpose,
-  group: [(ClientId, Player)],
-  now: MonotonicTime,
-) {
-  proved require @may_seat(purpose, group)
-  claim if (old self).may_send(old report) { @may_send(report) }
-  claim if (old self).has_filled(old report) { @has_filled(report) }
-  claim every id, game in old @matches {
-    purpose == :refill(id) or identical(@matches.get(id), game)
-  }
-
-  claim if purpose is :refill(_) {
-    every id, _ in @matches { (old @matches).has(id) }
-  }
-
-  claim if has_no_overdue_offers(old self, now) { has_no_overdue_offers(self, now) }
-  claim if @rules.ready_check > 0s {
-    identical(@queue, old @queue) and identical(@matches, old @matches)
-  }
-
-  if @rules.ready_check == 0s {
-    @seat_group(edit report, purpose, group)
-  } else {
-    @offers.open(edit report, purpose, group, @rules.ready_check, now)
-  }
-}
-
-fn Lobby.seat_group(edit self, edit report: Report, purpose: Purpose, group: [(ClientId, Player)]) {
-  proved require @may_seat(purpose, group)
-  claim if (old self).may_send(old report) { @may_send(report) }
-  claim if (old self).has_filled(old report) { @has_filled(report) }
-  claim every id, game in old @matches {
-    purpose == :refill(id) or identical(@matches.get(id), game)
-  }
-
-  claim if purpose is :refill(_) {
-    every id, _ in @matches { (old @matches).has(id) }
-  }
-
-  claim identical(@offers, old @offers)
-  claim every id, game in @matches {
-    every serial, seat in game.seats {
-      (old self).seat_at(id, serial) == seat
-        or (seat.occupant is :present(client) and group.has((client, seat.player)))
-    }
-  }
-
-  @dequeue(group.map(member => member.0))
-  match purpose {
-    :new_match(_) => {
-      @matches_formed += 1
-      var game = Match.new(@matches_formed)
-      game.seat_all(edit report, group)
-      report.log(:formed(game.id, game.players()))
-      @matches[@matches_formed] = game
-    }
-    :refill(id) => {
-      @matches[id].seat_all(edit report, group)
-      report.log(:refilled(id, @matches[id].players()))
-    }
-  }
-}
-
-// Fills all of a match's empty seats or none, so that nobody gives up their place in the queue for
-// a match that's then cancelled for want of another.
-fn Lobby.try_to_refill(edit self, edit report: Report, id: MatchId, now: MonotonicTime) {
-  claim if (old self).has_filled(old report) { @has_filled(report) }
-
-  claim every other, _ in @matches { (old @matches).has(other) }
-  claim if has_no_overdue_offers(old self, now) { has_no_overdue_offers(self, now) }
-  claim if @rules.ready_check > 0s {
-    identical(@queue, old @queue) and identical(@matches, old @matches)
-  }
-
-  game = @matches.get(id) else return
-  if not game.wants_refill() or @offers.is_refilling(id) { return }
-  group = @pick_waiters(game.players(), @rules.match_size - game.seats.size) else return
-  @offer_or_seat(edit report, :refill(id), group, now)
-}
-
-// Picks waiting players who have no offer, and who fit with `core` and with each other. It favors
-// the longest waits.
-fn Lobby.pick_waiters(
-  self,
-  core: [Player],
-  needed: Size,
-  except: ClientId? = none,
-) -> List<(ClientId, Player)>? {
-  claim if result is some(group) {
-    group.size == needed
-      and matches.are_distinct(group)
-      and (every a in group { except != a.0 and not @offers.by_client.has(a.0) })
-      and (every a in group { @queue.get(a.0) is some(waiter) and waiter.player == a.1 })
-      and (every a in group {
-        every b in group { within_bands(a.1, b.1) }
-      })
-      and (every a in group {
-        every other in core { within_bands(a.1, other) }
-      })
-  }
-
-  var clients = List<ClientId>(), candidates = List<Player>()
-  for client, waiter in @queue {
-    invariant clients.size == candidates.size and every at in 0..clients.size {
-      @queue.get(clients[at]) is some(picked) and picked.player == candidates[at]
-    }
-
-    invariant every at in 0..clients.size { except != clients[at] and not _rest.has(clients[at]) }
-    invariant every i in 0..clients.size {
-      every j in 0..i { clients[j] != clients[i] }
-    }
-
-    if except != client
-        and grouping.fits_all(waiter.player, core)
-        and not @offers.by_client.has(client) {
-      clients.push(client)
-      candidates.push(waiter.player)
-    }
-  }
-
-  picks = try grouping.complete(core, candidates, needed)
-  picks.map(at => (clients[at], candidates[at]))
-}
-
-fn Lobby.seat_of(self, client: ClientId) -> (MatchId, Serial)? {
-  claim if result is some((id, serial)) {
-    @seat_at(id, serial) is some(seat) and seat.occupant == :present(client)
-  }
-
-  claim if result is none {
-    every _, game in @matches {
-      every _, seat in game.seats { seat.occupant != :present(client) }
-    }
-  }
-
-  for id, game in @matches {
-    if game.seat_of(client) is some(serial) { return (id, serial) }
-  }
-
-  none
-}
-
 // A held seat costs its player no connection, so the listener's own limits don't bound the lobby.
 fn Lobby.refusal_to_join(self, client: ClientId, name: Name, source: u64) -> Refusal? {
   if @has_joined(client) { return :already_joined }
@@ -826,66 +263,4 @@ fn Lobby.count_players(self, test: fn(Player) -> Bool) -> Int {
   var count = @queue.count((_, waiter) => test(waiter.player))
   for _, game in @matches { count += game.seats.count((_, seat) => test(seat.player)) }
   count
-}
-
-fn Lobby.quit_queue(
-  edit self,
-  edit report: Report,
-  client: ClientId,
-  why: OfferFailure,
-  now: MonotonicTime,
-) {
-  claim keeps_seats(old self, self) and keeps_waiters(old self, self, now, except: client)
-  claim report.grants() == (old report).grants()
-
-  if @offers.by_client.get(client) is some(purpose) {
-    cause = Cause { why, who: [@queue[client].player.name], gone: client }
-    @fail_offer(edit report, purpose, cause, now)
-  }
-
-  @dequeue([client])
-}
-
-// Fails any offer to refill this match, because of the player in this seat.
-fn Lobby.fail_refill(
-  edit self,
-  edit report: Report,
-  id: MatchId,
-  serial: Serial,
-  why: OfferFailure,
-  now: MonotonicTime,
-) {
-  proved require @seat_at(id, serial) is not none
-  claim not @offers.is_refilling(id) and @seat_at(id, serial) == (old self).seat_at(id, serial)
-  claim @matches.has(id)
-  claim keeps_seats(old self, self) and keeps_waiters(old self, self, now, except: none)
-  claim report.grants() == (old report).grants()
-
-  if not @offers.is_refilling(id) { return }
-  cause = Cause { why, who: [@matches[id].seats[serial].player.name] }
-  @fail_offer(edit report, :refill(id), cause, now)
-}
-
-fn Lobby.fail_offer(
-  edit self,
-  edit report: Report,
-  purpose: Purpose,
-  cause: Cause,
-  now: MonotonicTime,
-) {
-  proved require @offers.by_purpose.has(purpose)
-  claim offers.closes_only(purpose, old @offers, @offers)
-  claim keeps_seats(old self, self) and keeps_waiters(old self, self, now, except: none)
-  claim report.grants() == (old report).grants()
-
-  missed = @offers.withdraw(edit report, purpose, cause, now)
-  if not missed.is_empty() { @dequeue(missed) }
-  if purpose is :refill(id) { @matches[id].note_failed_offer(now, @rules.refill_wait) }
-}
-
-// Unlike swap_remove, this keeps the others in their order.
-fn Lobby.dequeue(edit self, clients: [ClientId]) {
-  proved require every client in clients { not @offers.by_client.has(client) }
-
-  @queue.retain((client, _) => not clients.has(client))
 }

@@ -1,0 +1,216 @@
+// What the passing of time does to the lobby.
+part of lobby
+
+// Does all that the passing of time calls for.
+pub fn Lobby.advance(edit self, edit report: Report, now: MonotonicTime) {
+  claim if (old report).grants() == [] { @may_send(report) }
+  claim keeps_held_seats(old self, self, now)
+
+  // Whoever is seated was waiting, and has the band that their wait has earned.
+  claim every id, game in @matches {
+    every serial, seat in game.seats {
+      (old self).seat_at(id, serial) == seat
+        or (seat.occupant is :present(client)
+          and (old @queue).get(client) is some(waiter)
+          and is_widened(waiter, seat.player, @rules, now))
+    }
+  }
+
+  // So has whoever still waits, and no seat is held past its grace.
+  claim every client, waiter in @queue {
+    (old @queue).get(client) is some(earlier) and is_widened(earlier, waiter.player, @rules, now)
+  }
+
+  claim has_no_expired_seats(self, now)
+
+  // No offer outlasts its deadline, and one that fails takes only those who missed it out of the
+  // queue.
+  claim has_no_overdue_offers(self, now)
+  claim if @rules.ready_check > 0s {
+    every client, earlier in old @queue {
+      (old @offers).has_missed(client, now)
+        or (@queue.get(client) is some(waiter) and waiter.joined_at == earlier.joined_at)
+    }
+  }
+
+  // Short-handed matches get the first pick of the queue.
+  claim before Lobby.try_to_match { Lobby.refill_matches returned _ }
+
+  @expire_offers(edit report, now)
+  prove keeps_held_seats(old self, self, now), no_token_revives(old self, self)
+  widened = @widen_bands(edit report, now)
+  spec with_bands = self
+  prove every id, game in @matches {
+    every serial, seat in game.seats { (old self).seat_at(id, serial) == seat }
+  }
+
+  prove every client, waiter in @queue {
+    (old @queue).get(client) is some(earlier) and is_widened(earlier, waiter.player, @rules, now)
+  }
+
+  @release_expired_seats(edit report, now)
+  prove keeps_held_seats(old self, self, now), no_token_revives(old self, self)
+  prove seats_only_waiters(with_bands, self), has_no_expired_seats(self, now)
+  prove every client, waiter in @queue { with_bands.queue.get(client) == waiter }
+  @refill_matches(edit report, now)
+  prove if @rules.ready_check > 0s { gives_no_seat(old self, self) }
+  prove every id, _ in @matches { (old @matches).has(id) }
+  prove keeps_held_seats(old self, self, now), no_token_revives(old self, self)
+  prove seats_only_waiters(with_bands, self), has_no_expired_seats(self, now)
+  prove every client, waiter in @queue { with_bands.queue.get(client) == waiter }
+  @cancel_matches(edit report, now)
+  prove if @rules.ready_check > 0s { gives_no_seat(old self, self) }
+  prove every id, _ in @matches { (old @matches).has(id) }
+  prove keeps_held_seats(old self, self, now), no_token_revives(old self, self)
+  prove seats_only_waiters(with_bands, self), has_no_expired_seats(self, now)
+  prove every client, waiter in @queue { with_bands.queue.get(client) == waiter }
+
+  // No match could form before, so any that can now includes a player whose band has widened, or
+  // whose offer was withdrawn.
+  choosers = @offers.take_withdrawn().union(Set.of(widened))
+  @form_matches(edit report, @queue.keys().filter(client => choosers.has(client)), now)
+  prove seats_only_waiters(with_bands, self)
+  prove if @rules.ready_check > 0s { gives_no_seat(old self, self) }
+  prove no_token_revives(old self, self)
+}
+
+// Fails each offer whose time has run out, or whose match is about to lose a held seat.
+fn Lobby.expire_offers(edit self, edit report: Report, now: MonotonicTime) {
+  claim has_no_overdue_offers(self, now) and refills_outlast(self, now)
+  claim keeps_seats(old self, self) and keeps_waiters(old self, self, now, except: none)
+  claim report.grants() == (old report).grants()
+
+  purposes = @offers.by_purpose.keys()
+  for at, purpose in purposes {
+    invariant @rules == old @rules and report.grants() == (old report).grants()
+    invariant keeps_seats(old self, self) and keeps_waiters(old self, self, now, except: none)
+    invariant every other, waiter in @queue { (old @queue).get(other) == waiter }
+    invariant every other, offer in @offers.by_purpose {
+      identical((old @offers).by_purpose.get(other), offer)
+    }
+
+    invariant every later in at..purposes.size { @offers.by_purpose.has(purposes[later]) }
+    invariant every done in purposes[..at] {
+      if @offers.by_purpose.get(done) is some(offer) {
+        now < offer.deadline
+          and if done is :refill(id) and @matches.get(id) is some(game) {
+            every _, seat in game.seats { not (seat.occupant is :held(until) and until <= now) }
+          }
+      }
+    }
+
+    if @offers.by_purpose[purpose].is_overdue(now) {
+      @fail_offer(edit report, purpose, Cause { why: :missed }, now)
+    } else if purpose is :refill(id) {
+      who = @matches[id].expired_names(now)
+      if not who.is_empty() {
+        @fail_offer(edit report, purpose, Cause { why: :seat_released, who }, now)
+      }
+    }
+  }
+}
+
+// Returns the clients whose bands changed.
+fn Lobby.widen_bands(edit self, edit report: Report, now: MonotonicTime) -> List<ClientId> {
+  claim every client, waiter in @queue {
+    (old @queue).get(client) is some(earlier) and is_widened(earlier, waiter.player, @rules, now)
+  }
+
+  claim report.grants() == (old report).grants()
+
+  var widened = List<ClientId>()
+  for client, edit waiter in @queue {
+    band = @rules.band_after(now - waiter.joined_at)
+    if band > waiter.player.band {
+      waiter.player.band = band
+      report.tell(client, :widened(band))
+      widened.push(client)
+    }
+  }
+
+  widened
+}
+
+fn Lobby.release_expired_seats(edit self, edit report: Report, now: MonotonicTime) {
+  proved require refills_outlast(self, now)
+  claim has_no_expired_seats(self, now)
+  claim identical(@offers, old @offers) and identical(@queue, old @queue)
+  claim report.grants() == (old report).grants()
+  claim keeps_held_seats(old self, self, now)
+
+  for _, edit game in @matches { game.release_expired(edit report, now) }
+}
+
+fn Lobby.refill_matches(edit self, edit report: Report, now: MonotonicTime) {
+  claim if (old self).has_filled(old report) { @has_filled(report) }
+  claim if has_no_overdue_offers(old self, now) { has_no_overdue_offers(self, now) }
+  claim if @rules.ready_check > 0s { identical(@queue, old @queue) }
+  claim every id, _ in @matches { (old @matches).has(id) }
+
+  for id in @matches.keys() {
+    invariant if @rules.ready_check > 0s {
+      identical(@queue, old @queue) and identical(@matches, old @matches)
+    }
+
+    invariant if has_no_overdue_offers(old self, now) { has_no_overdue_offers(self, now) }
+    invariant seats_only_waiters(old self, self)
+    invariant every other, waiter in @queue { (old @queue).get(other) == waiter }
+    invariant no_token_revives(old self, self)
+    invariant keeps_held_seats(old self, self, MonotonicTime.distant_past())
+    invariant @rules == old @rules
+    invariant every each_id, _ in @matches { (old @matches).has(each_id) }
+
+    @try_to_refill(edit report, id, now)
+  }
+}
+
+fn Lobby.cancel_matches(edit self, edit report: Report, now: MonotonicTime) {
+  claim report.grants() == (old report).grants()
+  claim identical(@offers, old @offers) and identical(@queue, old @queue)
+  claim every id, _ in @matches { (old @matches).has(id) }
+  claim every id, game in old @matches {
+    if game.is_full() and not game.seats.is_empty() { identical(@matches.get(id), game) }
+  }
+
+  for id, edit game in @matches {
+    if game.is_due_to_cancel(now, @rules.refill_wait) and not @offers.is_refilling(id) {
+      game.cancel(edit report)
+    }
+  }
+
+  prove every id, earlier in old @matches {
+    @matches.get(id) is some(game)
+      and (identical(game, earlier)
+        or (earlier.is_due_to_cancel(now, @rules.refill_wait) and game.seats.is_empty()))
+  }
+
+  @matches.retain((_, game) => not game.seats.is_empty())
+}
+
+fn Lobby.form_matches(edit self, edit report: Report, clients: [ClientId], now: MonotonicTime) {
+  claim if (old self).may_send(old report) { @may_send(report) }
+  claim if has_no_overdue_offers(old self, now) { has_no_overdue_offers(self, now) }
+  claim if @rules.ready_check > 0s { identical(@queue, old @queue) }
+
+  for client in clients {
+    invariant if @rules.ready_check > 0s {
+      identical(@queue, old @queue) and identical(@matches, old @matches)
+    }
+
+    invariant if has_no_overdue_offers(old self, now) { has_no_overdue_offers(self, now) }
+    invariant seats_only_waiters(old self, self)
+    invariant every other, waiter in @queue { (old @queue).get(other) == waiter }
+    invariant no_token_revives(old self, self)
+    invariant keeps_held_seats(old self, self, MonotonicTime.distant_past())
+    invariant @rules == old @rules
+    invariant every id, game in @matches {
+      if (old @matches).get(id) is some(earlier) {
+        identical(game, earlier)
+      } else {
+        game.seats.size == @rules.match_size
+      }
+    }
+
+    @try_to_match(edit report, client, now)
+  }
+}
