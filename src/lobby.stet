@@ -162,7 +162,7 @@ pub fn Lobby.resume(
     == (not (old self).has_joined(client)
       and claimed is some(seat)
       and seat.fingerprint == token.fingerprint
-      and not (seat.occupant is :held(until) and until <= now))
+      and not seat.grace_has_ended(now))
 
   // The client then has that player's seat under a new serial, so this token is spent.
   claim if succeeds and claimed is some(seat) {

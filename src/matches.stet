@@ -12,6 +12,11 @@ pub data Seat { player: Player, fingerprint: Fingerprint, occupant: Occupant }
 // The grace period ends at `until`, and doesn't include it.
 fn Seat.has_expired(self, now: MonotonicTime) -> Bool { @occupant is :held(until) and until <= now }
 
+// The claims' own word for that, which is kept apart from the code's so that it can check it.
+pub spec fn Seat.grace_has_ended(self, now: MonotonicTime) -> Bool {
+  @occupant is :held(until) and until <= now
+}
+
 // A match is short-handed from when a seat is released until it's refilled. Once a player says
 // that the game is over, it's neither refilled nor cancelled, and lasts until its last seat goes.
 // One that's out of time gets no more offers, and only waits to be cancelled.
@@ -227,16 +232,12 @@ pub fn Match.resume(
 pub fn Match.release_expired(edit self, edit report: Report, now: MonotonicTime) {
   claim report.grants() == (old report).grants()
   claim @seats.size <= old @seats.size
-  claim if (every _, seat in old @seats { not seat.has_expired(now) }) {
+  claim if (every _, seat in old @seats { not seat.grace_has_ended(now) }) {
     @seats.size == old @seats.size
   }
 
   claim every serial, seat in old @seats {
-    if seat.occupant is :held(until) and until <= now {
-      not @seats.has(serial)
-    } else {
-      @seats.get(serial) == seat
-    }
+    if seat.grace_has_ended(now) { not @seats.has(serial) } else { @seats.get(serial) == seat }
   }
 
   expired = @seats.filter((_, seat) => seat.has_expired(now))

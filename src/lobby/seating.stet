@@ -20,7 +20,7 @@ fn Lobby.try_to_match(edit self, edit report: Report, client: ClientId, now: Mon
 // Fills all of a match's empty seats or none, so that nobody gives up their place in the queue for
 // a match that's then cancelled for want of another.
 fn Lobby.try_to_refill(edit self, edit report: Report, id: MatchId, now: MonotonicTime) {
-  claim if (old self).has_filled(old report) { @has_filled(report) }
+  claim if (old self).tokens_outlast_cancelling(old report) { @tokens_outlast_cancelling(report) }
 
   claim every other, _ in @matches { (old @matches).has(other) }
   claim if has_no_overdue_offers(old self, now) { has_no_overdue_offers(self, now) }
@@ -87,7 +87,7 @@ fn Lobby.offer_or_seat(
 ) {
   proved require @may_seat(purpose, group)
   claim if (old self).may_send(old report) { @may_send(report) }
-  claim if (old self).has_filled(old report) { @has_filled(report) }
+  claim if (old self).tokens_outlast_cancelling(old report) { @tokens_outlast_cancelling(report) }
   claim every id, game in old @matches {
     purpose == :refill(id) or identical(@matches.get(id), game)
   }
@@ -111,7 +111,7 @@ fn Lobby.offer_or_seat(
 fn Lobby.seat_group(edit self, edit report: Report, purpose: Purpose, group: [(ClientId, Player)]) {
   proved require @may_seat(purpose, group)
   claim if (old self).may_send(old report) { @may_send(report) }
-  claim if (old self).has_filled(old report) { @has_filled(report) }
+  claim if (old self).tokens_outlast_cancelling(old report) { @tokens_outlast_cancelling(report) }
   claim every id, game in old @matches {
     purpose == :refill(id) or identical(@matches.get(id), game)
   }

@@ -60,7 +60,7 @@ spec fn has_no_overdue_offers(lobby: Lobby, now: MonotonicTime) -> Bool {
 spec fn refills_outlast(lobby: Lobby, now: MonotonicTime) -> Bool {
   every id, game in lobby.matches {
     if lobby.offers.is_refilling(id) {
-      every _, seat in game.seats { not (seat.occupant is :held(until) and until <= now) }
+      every _, seat in game.seats { not seat.grace_has_ended(now) }
     }
   }
 }
@@ -115,7 +115,7 @@ spec fn is_widened(waiter: Waiter, player: Player, rules: Rules, now: MonotonicT
 
 spec fn has_no_expired_seats(lobby: Lobby, now: MonotonicTime) -> Bool {
   every _, game in lobby.matches {
-    every _, seat in game.seats { not (seat.occupant is :held(until) and until <= now) }
+    every _, seat in game.seats { not seat.grace_has_ended(now) }
   }
 }
 
@@ -149,8 +149,8 @@ pub spec fn Lobby.may_send(self, report: Report) -> Bool {
   every grant in report.grants() { @honors(grant) }
 }
 
-// Likewise, and those seats are in full matches, so no cancellation will take them away.
-spec fn Lobby.has_filled(self, report: Report) -> Bool {
+// Each token in the report may be sent, and is for a full match, which no cancellation will touch.
+spec fn Lobby.tokens_outlast_cancelling(self, report: Report) -> Bool {
   every grant in report.grants() {
     @matches.get(grant.match_id) is some(game) and game.honors(grant) and game.is_full()
   }

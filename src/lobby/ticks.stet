@@ -94,7 +94,7 @@ fn Lobby.expire_offers(edit self, edit report: Report, now: MonotonicTime) {
       if @offers.by_purpose.get(done) is some(offer) {
         now < offer.deadline
           and if done is :refill(id) and @matches.get(id) is some(game) {
-            every _, seat in game.seats { not (seat.occupant is :held(until) and until <= now) }
+            every _, seat in game.seats { not seat.grace_has_ended(now) }
           }
       }
     }
@@ -142,7 +142,7 @@ fn Lobby.release_expired_seats(edit self, edit report: Report, now: MonotonicTim
 }
 
 fn Lobby.refill_matches(edit self, edit report: Report, now: MonotonicTime) {
-  claim if (old self).has_filled(old report) { @has_filled(report) }
+  claim if (old self).tokens_outlast_cancelling(old report) { @tokens_outlast_cancelling(report) }
   claim if has_no_overdue_offers(old self, now) { has_no_overdue_offers(self, now) }
   claim if @rules.ready_check > 0s { identical(@queue, old @queue) }
   claim every id, _ in @matches { (old @matches).has(id) }
