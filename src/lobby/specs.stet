@@ -107,6 +107,20 @@ spec fn seats_only_waiters(before: Lobby, after: Lobby) -> Bool {
   }
 }
 
+// What holds after any number of searches, for refills or for new matches. Waiting players have
+// been seated, or with the ready check on only offered seats, and nobody else has been touched.
+spec fn only_seats_or_offers(before: Lobby, after: Lobby, now: MonotonicTime) -> Bool {
+  after.rules == before.rules
+    and seats_only_waiters(before, after)
+    and (every client, waiter in after.queue { before.queue.get(client) == waiter })
+    and no_token_revives(before, after)
+    and keeps_held_seats(before, after, MonotonicTime.distant_past())
+    and (if has_no_overdue_offers(before, now) { has_no_overdue_offers(after, now) })
+    and if after.rules.ready_check > 0s {
+      identical(after.queue, before.queue) and identical(after.matches, before.matches)
+    }
+}
+
 // `player` is this waiter, with the band that their wait has earned by `now`.
 spec fn is_widened(waiter: Waiter, player: Player, rules: Rules, now: MonotonicTime) -> Bool {
   player.band == max(waiter.player.band, rules.band_after(now - waiter.joined_at))

@@ -148,16 +148,7 @@ fn Lobby.refill_matches(edit self, edit report: Report, now: MonotonicTime) {
   claim every id, _ in @matches { (old @matches).has(id) }
 
   for id in @matches.keys() {
-    invariant if @rules.ready_check > 0s {
-      identical(@queue, old @queue) and identical(@matches, old @matches)
-    }
-
-    invariant if has_no_overdue_offers(old self, now) { has_no_overdue_offers(self, now) }
-    invariant seats_only_waiters(old self, self)
-    invariant every other, waiter in @queue { (old @queue).get(other) == waiter }
-    invariant no_token_revives(old self, self)
-    invariant keeps_held_seats(old self, self, MonotonicTime.distant_past())
-    invariant @rules == old @rules
+    invariant only_seats_or_offers(old self, self, now)
     invariant every each_id, _ in @matches { (old @matches).has(each_id) }
 
     @try_to_refill(edit report, id, now)
@@ -193,16 +184,7 @@ fn Lobby.form_matches(edit self, edit report: Report, clients: [ClientId], now: 
   claim if @rules.ready_check > 0s { identical(@queue, old @queue) }
 
   for client in clients {
-    invariant if @rules.ready_check > 0s {
-      identical(@queue, old @queue) and identical(@matches, old @matches)
-    }
-
-    invariant if has_no_overdue_offers(old self, now) { has_no_overdue_offers(self, now) }
-    invariant seats_only_waiters(old self, self)
-    invariant every other, waiter in @queue { (old @queue).get(other) == waiter }
-    invariant no_token_revives(old self, self)
-    invariant keeps_held_seats(old self, self, MonotonicTime.distant_past())
-    invariant @rules == old @rules
+    invariant only_seats_or_offers(old self, self, now)
     invariant every id, game in @matches {
       if (old @matches).get(id) is some(earlier) {
         identical(game, earlier)
