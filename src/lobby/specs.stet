@@ -127,9 +127,48 @@ spec fn is_widened(waiter: Waiter, player: Player, rules: Rules, now: MonotonicT
     and player == Player { ..waiter.player, band: player.band }
 }
 
+// Everyone who waits was already waiting, and has the band that their wait has earned.
+spec fn has_widened_waiters(before: Lobby, after: Lobby, now: MonotonicTime) -> Bool {
+  every client, waiter in after.queue {
+    before.queue.get(client) is some(earlier)
+      and is_widened(earlier, waiter.player, after.rules, now)
+  }
+}
+
+// Each seat that's new went to a client who was waiting, and has the band that their wait has
+// earned.
+spec fn seats_only_widened_waiters(before: Lobby, after: Lobby, now: MonotonicTime) -> Bool {
+  every id, game in after.matches {
+    every serial, seat in game.seats {
+      before.seat_at(id, serial) == seat
+        or (seat.occupant is :present(client)
+          and before.queue.get(client) is some(waiter)
+          and is_widened(waiter, seat.player, after.rules, now))
+    }
+  }
+}
+
 spec fn has_no_expired_seats(lobby: Lobby, now: MonotonicTime) -> Bool {
   every _, game in lobby.matches {
     every _, seat in game.seats { not seat.grace_has_ended(now) }
+  }
+}
+
+// What a tick that began at `start` has promised of seats and bands. It holds once expired seats
+// have been released, and each later step keeps it. The prover can't follow these facts through
+// several steps at once, so each step hands them on.
+spec fn is_up_to_date(start: Lobby, lobby: Lobby, now: MonotonicTime) -> Bool {
+  has_widened_waiters(start, lobby, now)
+    and seats_only_widened_waiters(start, lobby, now)
+    and has_no_expired_seats(lobby, now)
+    and keeps_held_seats(start, lobby, now)
+    and no_token_revives(start, lobby)
+    and if lobby.rules.ready_check > 0s { gives_no_seat(start, lobby) }
+}
+
+spec fn stays_up_to_date(before: Lobby, after: Lobby, now: MonotonicTime) -> Bool {
+  every start: Lobby {
+    if is_up_to_date(start, before, now) { is_up_to_date(start, after, now) }
   }
 }
 

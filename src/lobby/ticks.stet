@@ -6,21 +6,10 @@ pub fn Lobby.advance(edit self, edit report: Report, now: MonotonicTime) {
   claim if (old report).grants() == [] { @may_send(report) }
   claim keeps_held_seats(old self, self, now)
 
-  // Whoever is seated was waiting, and has the band that their wait has earned.
-  claim every id, game in @matches {
-    every serial, seat in game.seats {
-      (old self).seat_at(id, serial) == seat
-        or (seat.occupant is :present(client)
-          and (old @queue).get(client) is some(waiter)
-          and is_widened(waiter, seat.player, @rules, now))
-    }
-  }
-
-  // So has whoever still waits, and no seat is held past its grace.
-  claim every client, waiter in @queue {
-    (old @queue).get(client) is some(earlier) and is_widened(earlier, waiter.player, @rules, now)
-  }
-
+  // Whoever is seated was waiting, and has the band that their wait has earned. So has whoever
+  // still waits, and no seat is held past its grace.
+  claim seats_only_widened_waiters(old self, self, now)
+  claim has_widened_waiters(old self, self, now)
   claim has_no_expired_seats(self, now)
 
   // No offer outlasts its deadline, and one that fails takes only those who missed it out of the
@@ -37,41 +26,19 @@ pub fn Lobby.advance(edit self, edit report: Report, now: MonotonicTime) {
   claim before Lobby.try_to_match { Lobby.refill_matches returned _ }
 
   @expire_offers(edit report, now)
-  prove keeps_held_seats(old self, self, now), no_token_revives(old self, self)
   widened = @widen_bands(edit report, now)
-  spec with_bands = self
-  prove every id, game in @matches {
-    every serial, seat in game.seats { (old self).seat_at(id, serial) == seat }
-  }
-
-  prove every client, waiter in @queue {
-    (old @queue).get(client) is some(earlier) and is_widened(earlier, waiter.player, @rules, now)
-  }
-
   @release_expired_seats(edit report, now)
-  prove keeps_held_seats(old self, self, now), no_token_revives(old self, self)
-  prove seats_only_waiters(with_bands, self), has_no_expired_seats(self, now)
-  prove every client, waiter in @queue { with_bands.queue.get(client) == waiter }
+  prove is_up_to_date(old self, self, now)  // Each later step claims to keep this true.
   @refill_matches(edit report, now)
-  prove if @rules.ready_check > 0s { gives_no_seat(old self, self) }
-  prove every id, _ in @matches { (old @matches).has(id) }
-  prove keeps_held_seats(old self, self, now), no_token_revives(old self, self)
-  prove seats_only_waiters(with_bands, self), has_no_expired_seats(self, now)
-  prove every client, waiter in @queue { with_bands.queue.get(client) == waiter }
   @cancel_matches(edit report, now)
-  prove if @rules.ready_check > 0s { gives_no_seat(old self, self) }
-  prove every id, _ in @matches { (old @matches).has(id) }
-  prove keeps_held_seats(old self, self, now), no_token_revives(old self, self)
-  prove seats_only_waiters(with_bands, self), has_no_expired_seats(self, now)
-  prove every client, waiter in @queue { with_bands.queue.get(client) == waiter }
+  @form_matches(edit report, @take_choosers(widened), now)
+}
 
-  // No match could form before, so any that can now includes a player whose band has widened, or
-  // whose offer was withdrawn.
+// No match could form before this tick, so any that can now includes a player whose band has
+// widened, or whose offer was withdrawn. Returns those players, with the longest wait first.
+fn Lobby.take_choosers(edit self, widened: [ClientId]) -> List<ClientId> {
   choosers = @offers.take_withdrawn().union(Set.of(widened))
-  @form_matches(edit report, @queue.keys().filter(client => choosers.has(client)), now)
-  prove seats_only_waiters(with_bands, self)
-  prove if @rules.ready_check > 0s { gives_no_seat(old self, self) }
-  prove no_token_revives(old self, self)
+  @queue.keys().filter(client => choosers.has(client))
 }
 
 // Fails each offer whose time has run out, or whose match is about to lose a held seat.
@@ -112,10 +79,7 @@ fn Lobby.expire_offers(edit self, edit report: Report, now: MonotonicTime) {
 
 // Returns the clients whose bands changed.
 fn Lobby.widen_bands(edit self, edit report: Report, now: MonotonicTime) -> List<ClientId> {
-  claim every client, waiter in @queue {
-    (old @queue).get(client) is some(earlier) and is_widened(earlier, waiter.player, @rules, now)
-  }
-
+  claim has_widened_waiters(old self, self, now)
   claim report.grants() == (old report).grants()
 
   var widened = List<ClientId>()
@@ -142,6 +106,7 @@ fn Lobby.release_expired_seats(edit self, edit report: Report, now: MonotonicTim
 }
 
 fn Lobby.refill_matches(edit self, edit report: Report, now: MonotonicTime) {
+  claim stays_up_to_date(old self, self, now)
   claim if (old self).tokens_outlast_cancelling(old report) { @tokens_outlast_cancelling(report) }
   claim if has_no_overdue_offers(old self, now) { has_no_overdue_offers(self, now) }
   claim if @rules.ready_check > 0s { identical(@queue, old @queue) }
@@ -156,6 +121,7 @@ fn Lobby.refill_matches(edit self, edit report: Report, now: MonotonicTime) {
 }
 
 fn Lobby.cancel_matches(edit self, edit report: Report, now: MonotonicTime) {
+  claim stays_up_to_date(old self, self, now)
   claim report.grants() == (old report).grants()
   claim identical(@offers, old @offers) and identical(@queue, old @queue)
   claim every id, _ in @matches { (old @matches).has(id) }
@@ -179,6 +145,7 @@ fn Lobby.cancel_matches(edit self, edit report: Report, now: MonotonicTime) {
 }
 
 fn Lobby.form_matches(edit self, edit report: Report, clients: [ClientId], now: MonotonicTime) {
+  claim stays_up_to_date(old self, self, now)
   claim if (old self).may_send(old report) { @may_send(report) }
   claim if has_no_overdue_offers(old self, now) { has_no_overdue_offers(self, now) }
   claim if @rules.ready_check > 0s { identical(@queue, old @queue) }
