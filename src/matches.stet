@@ -17,16 +17,18 @@ pub spec fn Seat.grace_has_ended(self, now: MonotonicTime) -> Bool {
   @occupant is :held(until) and until <= now
 }
 
-// A match is short-handed from when a seat is released until it's refilled. Once a player says
-// that the game is over, it's neither refilled nor cancelled, and lasts until its last seat goes.
-// One that's out of time gets no more offers, and only waits to be cancelled.
-pub type Phase = full | short_handed(since: MonotonicTime) | out_of_time | over
+pub type Phase =
+  | forming                             // It has yet to be given its players.
+  | playing                             // No seat has been given up since it was last filled.
+  | short_handed(since: MonotonicTime)  // A seat has been released, and is yet to be refilled.
+  | out_of_time                         // It gets no more offers, and only waits to be cancelled.
+  | over                                // After a `done`, it lasts until its last seat goes.
 
 pub type Match {
   pub readonly id: MatchId,
   pub readonly seats: Map<Serial, Seat> = Map(),  // Each is under the serial of its token.
   pub readonly tokens_issued: Int = 0,
-  phase: Phase = :full,
+  phase: Phase = :forming,
 }
   claim @tokens_issued >= 0 and every serial, _ in @seats { serial <= @tokens_issued }
   claim every _, a in @seats {
@@ -81,7 +83,7 @@ pub spec fn are_distinct(group: [(ClientId, Player)]) -> Bool {
   }
 }
 
-pub spec fn Match.is_full(self) -> Bool { @phase is :full }
+pub spec fn Match.is_playing(self) -> Bool { @phase is :playing }
 
 pub fn Match.new(id: MatchId) -> Match { Match { id } }
 
@@ -125,7 +127,7 @@ pub fn Match.is_due_to_cancel(self, now: MonotonicTime, refill_wait: Duration) -
   has_waited = match @phase {
     :short_handed(since) => now - since >= refill_wait or @seats.is_empty()
     :out_of_time => true
-    :full | :over => false
+    :forming | :playing | :over => false
   }
 
   has_waited and @seats.all((_, seat) => seat.occupant is :present(_))
@@ -155,7 +157,7 @@ pub fn Match.seat_all(edit self, edit report: Report, newcomers: [(ClientId, Pla
     every _, seat in @seats { within_bands(a.1, seat.player) }
   }
 
-  claim @is_full()
+  claim @is_playing()
   claim every grant in report.grants() { (old report).grants().has(grant) or @honors(grant) }
   claim @seats.size == old @seats.size + newcomers.size
   claim every serial, seat in old @seats { @seats.get(serial) == seat }
@@ -167,11 +169,11 @@ pub fn Match.seat_all(edit self, edit report: Report, newcomers: [(ClientId, Pla
   var roster = @roster()
   for (_, player) in newcomers { roster.members.push(Member { player }) }
   @tell_all(edit report, :refilled(roster))
-  @phase = :full
+  @phase = :playing
   for at, (client, player) in newcomers {
     invariant every grant in report.grants() { (old report).grants().has(grant) or @honors(grant) }
     invariant every later in at..newcomers.size { not @has_client(newcomers[later].0) }
-    invariant @is_full() and @seats.size == old @seats.size + at
+    invariant @is_playing() and @seats.size == old @seats.size + at
     invariant every serial, seat in old @seats { @seats.get(serial) == seat }
     invariant every serial, seat in @seats {
       (old @seats).has(serial)
@@ -301,7 +303,7 @@ fn Match.give_seat(edit self, edit report: Report, client: ClientId, player: Pla
 fn Match.announce_release(edit self, edit report: Report, name: Name, now: MonotonicTime) {
   report.log(:released(@id, name))
   @tell_all(edit report, :released(name))
-  if @phase is :full { @phase = :short_handed(now) }
+  if @phase is :playing { @phase = :short_handed(now) }
 }
 
 fn Match.tell_all(self, edit report: Report, notice: Notice) {

@@ -202,9 +202,10 @@ pub spec fn Lobby.may_send(self, report: Report) -> Bool {
   every grant in report.grants() { @honors(grant) }
 }
 
-// Each token in the report may be sent, and is for a full match, which no cancellation will touch.
+// Each token in the report may be sent, and is for a match that's playing, so no cancellation will
+// take its seat away.
 spec fn Lobby.tokens_outlast_cancelling(self, report: Report) -> Bool {
   every grant in report.grants() {
-    @matches.get(grant.match_id) is some(game) and game.honors(grant) and game.is_full()
+    @matches.get(grant.match_id) is some(game) and game.honors(grant) and game.is_playing()
   }
 }

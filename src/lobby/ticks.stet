@@ -126,7 +126,7 @@ fn Lobby.cancel_matches(edit self, edit report: Report, now: MonotonicTime) {
   claim identical(@offers, old @offers) and identical(@queue, old @queue)
   claim every id, _ in @matches { (old @matches).has(id) }
   claim every id, game in old @matches {
-    if game.is_full() and not game.seats.is_empty() { identical(@matches.get(id), game) }
+    if game.is_playing() and not game.seats.is_empty() { identical(@matches.get(id), game) }
   }
 
   for id, edit game in @matches {
