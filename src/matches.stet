@@ -10,9 +10,13 @@ pub type Occupant = present(ClientId) | held(until: MonotonicTime)
 pub data Seat { player: Player, fingerprint: Fingerprint, occupant: Occupant }
 
 // The grace period ends at `until`, and doesn't include it.
+fn Seat.is_within_grace(self, now: MonotonicTime) -> Bool {
+  @occupant is :held(until) and now < until
+}
+
 fn Seat.has_expired(self, now: MonotonicTime) -> Bool { @occupant is :held(until) and until <= now }
 
-// The claims' own word for that, which is kept apart from the code's so that it can check it.
+// The claims' own word for `has_expired`, which is kept apart so that it can check the code.
 pub spec fn Seat.grace_has_ended(self, now: MonotonicTime) -> Bool {
   @occupant is :held(until) and until <= now
 }
@@ -122,7 +126,8 @@ pub fn Match.wants_refill(self) -> Bool {
   @phase is :short_handed(_) and @seats.any((_, seat) => seat.occupant is :present(_))
 }
 
-// A held seat puts the cancellation off, or its player would lose it before their grace had ended.
+// A seat that's within its grace puts the cancellation off, or its player would lose it early. One
+// whose grace has ended doesn't, even if the next tick has yet to release it.
 pub fn Match.is_due_to_cancel(self, now: MonotonicTime, refill_wait: Duration) -> Bool {
   has_waited = match @phase {
     :short_handed(since) => now - since >= refill_wait or @seats.is_empty()
@@ -130,15 +135,13 @@ pub fn Match.is_due_to_cancel(self, now: MonotonicTime, refill_wait: Duration) -
     :forming | :playing | :over => false
   }
 
-  has_waited and @seats.all((_, seat) => seat.occupant is :present(_))
+  has_waited and not @seats.any((_, seat) => seat.is_within_grace(now))
 }
 
-// Without this, one offer after another could put the cancellation off for ever.
+// An open offer puts the cancellation off too. Without this, one offer after another could do that
+// for ever.
 pub fn Match.note_failed_offer(edit self, now: MonotonicTime, refill_wait: Duration) {
-  is_held = @seats.any((_, seat) => seat.occupant is :held(until) and now < until)
-  if @phase is :short_handed(since) and now - since >= refill_wait and not is_held {
-    @phase = :out_of_time
-  }
+  if @is_due_to_cancel(now, refill_wait) { @phase = :out_of_time }
 }
 
 // The players whose grace has ended, and whose seats are yet to be released.

@@ -121,6 +121,9 @@ fn Lobby.refill_matches(edit self, edit report: Report, now: MonotonicTime) {
 }
 
 fn Lobby.cancel_matches(edit self, edit report: Report, now: MonotonicTime) {
+  // So a match that's due to be cancelled has no held seat at all, and all its players are told.
+  proved require has_no_expired_seats(self, now)
+
   claim stays_up_to_date(old self, self, now)
   claim report.grants() == (old report).grants()
   claim identical(@offers, old @offers) and identical(@queue, old @queue)
@@ -142,6 +145,10 @@ fn Lobby.cancel_matches(edit self, edit report: Report, now: MonotonicTime) {
   }
 
   @matches.retain((_, game) => not game.seats.is_empty())
+
+  // With these, `stays_up_to_date` is quick to prove.
+  prove every id, game in @matches { identical((old @matches).get(id), game) }
+  prove keeps_held_seats(old self, self, now)
 }
 
 fn Lobby.form_matches(edit self, edit report: Report, clients: [ClientId], now: MonotonicTime) {
