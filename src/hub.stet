@@ -1,5 +1,6 @@
 // What all connections share: the lobby, and the text that each client has yet to be sent.
 import tasks
+import ./endings { Ending }
 import ./journal
 import ./lobby { Lobby }
 import ./notices { Report }
@@ -15,8 +16,8 @@ pub shared port Hub = State {
   connect,
   receive,
   has_output,
-  is_ending,
-  is_crowded_out,
+  has_joined,
+  ending_of,
   take_output,
   disconnect,
   tick,
@@ -55,8 +56,7 @@ pub fn State.receive(edit self, client: ClientId, source: u64, line: [u8]) -> ig
   claim not was_refused() or (identical(@lobby, old @lobby) and result)
   claim not was_refused() or journal.record.calls.size == 1
 
-  // A player who is being cut off for not reading is still heard, so that their `done` counts.
-  if @outboxes.is_ending(client) and not @lobby.has_joined(client) { return false }
+  if @ending_of(client) is some(ending) and not ending.still_hears(@lobby, client) { return false }
 
   var report = Report.new()
   {
@@ -72,15 +72,14 @@ pub fn State.receive(edit self, client: ClientId, source: u64, line: [u8]) -> ig
 
 pub fn State.has_output(self, client: ClientId) -> Bool { @outboxes.has_output(client) }
 
-pub fn State.is_ending(self, client: ClientId) -> Bool { @outboxes.is_ending(client) }
+pub fn State.has_joined(self, client: ClientId) -> Bool { @lobby.has_joined(client) }
 
-pub fn State.is_crowded_out(self, client: ClientId) -> Bool { @outboxes.is_crowded_out(client) }
+pub fn State.ending_of(self, client: ClientId) -> Ending? { @outboxes.ending_of(client) }
 
-// Also returns whether the client has a place in the lobby.
-pub fn State.take_output(edit self, client: ClientId) -> (Outbox, Bool) {
-  claim (old @outboxes).of(client) == result.0
+pub fn State.take_output(edit self, client: ClientId) -> Outbox {
+  claim (old @outboxes).of(client) == result
 
-  (@outboxes.take_output(client), @lobby.has_joined(client))
+  @outboxes.take_output(client)
 }
 
 pub fn State.disconnect(edit self, client: ClientId) {
@@ -99,7 +98,7 @@ pub fn State.tick(edit self) {
 // The newcomer may be a player with a token, and mustn't be kept out by those who never joined.
 fn State.make_room(edit self) {
   client = @outboxes.oldest_except(@lobby.joined_clients()) else return
-  @outboxes.post(@lobby, client, :crowded_out)
+  @outboxes.crowd_out(@lobby, client)
 }
 
 fn State.run(edit self, edit report: Report, client: ClientId, source: u64, command: Command) {

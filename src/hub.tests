@@ -23,7 +23,7 @@ const usual = Rules {
 fn State.arrive(edit self, line: Str, source: u64 = 0) -> (ClientId, Text) {
   client = @connect()
   @receive(client, source, line)
-  (client, @take_output(client).0.text.lines().last() else panic("no greeting"))
+  (client, @take_output(client).text.lines().last() else panic("no greeting"))
 }
 
 test "a client that stops reading is cut off, and the others carry on" {
@@ -36,8 +36,8 @@ test "a client that stops reading is cut off, and the others carry on" {
     expect flapping.1.starts_with("token ")
   }
 
-  (outbox, _) = state.take_output(slow)
-  expect outbox.is_last and outbox.text.size < outboxes.max_outbox_size + 100
+  outbox = state.take_output(slow)
+  expect outbox.ending == :fell_behind and outbox.text.size < endings.max_outbox_size + 100
   expect outbox.text.size > 64 << 10
 }
 
@@ -45,11 +45,11 @@ test "a player who is cut off for not reading can still finish" {
   var state = new(usual, uncrowded)
   (slow, _) = state.arrive("join ann 1500")
   (bob, _) = state.arrive("join bob 1500")
-  while not state.is_ending(slow) { state.receive(slow, 0, "status") }
+  while state.ending_of(slow) is none { state.receive(slow, 0, "status") }
   _ = state.take_output(slow)
   for line in ["done", "join ann 1500"] { state.receive(slow, 0, line) }
-  expect state.take_output(bob).0.text == "finished ann\n"
-  expect not state.take_output(slow).1
+  expect state.take_output(bob).text == "finished ann\n"
+  expect not state.has_joined(slow)
 }
 
 test "what a connection hadn't read is forgotten when it ends" {
@@ -66,18 +66,19 @@ test "a connection that has lost its seat can do nothing more" {
   (replaced, token_line) = state.arrive("join bob 1500")
   _ = state.arrive("resume {token_line.trim_prefix("token ")}")
   state.receive(replaced, 1, "join cat 1500")
-  expect state.take_output(replaced) == (Outbox { text: "bye replaced\n", is_last: true }, false)
+  expect state.take_output(replaced) == Outbox { text: "bye replaced\n", ending: :replaced }
+  expect not state.has_joined(replaced)
 }
 
 test "in a crowd, each new connection closes the oldest one that hasn't joined" {
   var state = new(Rules { ..usual, max_per_address: 10 }, crowded_at: 6)
   lines = ["join ann 1500", "join bob 1500", "status", "join cat 900", "status", "status"]
   clients = lines.map(line => state.arrive(line).0)
-  expect not clients.any(client => state.outboxes.is_ending(client))
+  expect not clients.any(client => state.ending_of(client) is not none)
 
   for _ in 0..2 { _ = state.connect() }
-  expect clients.filter(client => state.outboxes.is_ending(client)) == [clients[2], clients[4]]
-  expect state.take_output(clients[2]).0.text == "bye full\n"
+  expect clients.filter(client => state.ending_of(client) is not none) == [clients[2], clients[4]]
+  expect state.take_output(clients[2]).text == "bye full\n"
 }
 
 test "a connection that's slow to end gives way in its turn, and is picked only once" {
@@ -88,14 +89,14 @@ test "a connection that's slow to end gives way in its turn, and is picked only 
     for client in clients { _ = state.take_output(client) }
   }
 
-  expect clients.filter(client => state.is_crowded_out(client)) == clients[..2]
+  expect clients.filter(client => state.ending_of(client) == :crowded_out) == clients[..2]
 }
 
 test "an offered player isn't closed to make room" {
   var state = new(Rules { ..usual, ready_check: 10s }, crowded_at: 3)
   clients = ["join ann 1500", "join bob 1500", "status"].map(line => state.arrive(line).0)
   for _ in 0..3 { _ = state.connect() }
-  expect clients.filter(client => state.outboxes.is_ending(client)) == [clients[2]]
+  expect clients.filter(client => state.ending_of(client) is not none) == [clients[2]]
 }
 
 test "a token isn't spent by a connection that has been crowded out" {
@@ -129,7 +130,7 @@ test "a line that is no command gets one line back, which doesn't repeat it" (li
   client = state.connect()
   _ = state.take_output(client)
   state.receive(client, 0, concat(["marker", line]))
-  text = state.take_output(client).0.text
+  text = state.take_output(client).text
   expect text.lines().size == 1 and not text.contains("marker")
 }
 
@@ -153,7 +154,7 @@ fn play_without_secrets(seed: u32) -> List<Text> {
     }
 
     for number, edit client in clients {
-      (outbox, _) = state.take_output(client)
+      outbox = state.take_output(client)
       var previous = ""
       for line in outbox.text.lines() {
         if line.strip_prefix("token ") is some(text) {
@@ -168,7 +169,7 @@ fn play_without_secrets(seed: u32) -> List<Text> {
         previous = line
       }
 
-      if outbox.is_last or (hangs_up and number == at) {
+      if outbox.ending is not none or (hangs_up and number == at) {
         state.disconnect(client)
         client = state.connect()
       }
@@ -224,7 +225,7 @@ test "each code is logged as it's answered, and is followed by a pause" {
 
   line = line_refused_as(refusal)
   expect state.receive(client, 0, line)
-  expect state.take_output(client).0.text.starts_with("error {refusal.name} ")
+  expect state.take_output(client).text.starts_with("error {refusal.name} ")
   player = if client == ann { " player=\"ann\"" } else { "" }
   shown = if refusal is :bad_token { "resume *" } else { line }
   expect Log.lines == ["warn: command refused code=\"{refusal.name}\"{player} line=\"{shown}\""]

@@ -1,25 +1,23 @@
 // The text that each client has yet to be sent. It may hold a token, so it's private to this
 // module, and the only way to add to it is to post a notice.
 import tasks
+import ./endings { Ending }
 import ./lobby { Lobby }
 import ./notices { Notice }
 import ./players { ClientId }
 import ./protocol
 
-pub const max_outbox_size = 64 << 10  // A client that falls further behind than this is cut off.
 const output_added = tasks.Notify.new()
 const crowded_out = tasks.Notify.new()
 
-// If `is_last` is set, the connection ends once the text is sent. If it's also crowded out, it
-// ends even if the text can't be.
-pub data Outbox { text: Text = "", is_last: Bool = false, is_crowded_out: Bool = false }
+pub data Outbox { text: Text = "", ending: Ending? = none }
 
 pub type Outboxes { by_client: Map<ClientId, Outbox> = Map(), clients_seen: Int = 0 }
   claim every client, _ in @by_client { Int(client) <= @clients_seen }
   claim every method { @clients_seen >= old @clients_seen }
 
-  // Only a notice that's posted adds to an outbox that's open.
-  claim every method except [open, post] {
+  // Only a notice that's posted adds to an outbox that's open. The exceptions say what they add.
+  claim every method except [open, post, crowd_out] {
     every client, outbox in @by_client { outbox.text == "" or (old self).of(client) == outbox }
   }
 
@@ -31,10 +29,10 @@ spec fn changes_only(client: ClientId, before: Outboxes, after: Outboxes) -> Boo
 
 pub fn Outboxes.new() -> Outboxes { Outboxes {} }
 
-// Is woken whenever `has_output` or `is_ending` becomes true for this client.
+// Is woken whenever this client gets output, or its connection begins to end.
 pub fn output_signal(client: ClientId) -> tasks.Notify { output_added.derive(Int(client)) }
 
-// Is woken when `is_crowded_out` becomes true for this client.
+// Is woken when this client is crowded out.
 pub fn crowding_signal(client: ClientId) -> tasks.Notify { crowded_out.derive(Int(client)) }
 
 pub fn Outboxes.open(edit self) -> ClientId {
@@ -61,19 +59,13 @@ pub fn Outboxes.oldest_except(self, spared: Set<ClientId>) -> ClientId? {
   var oldest: ClientId? = none
   for client, outbox in @by_client {
     if oldest is some(older) and Int(older) < Int(client) { continue }
-    if not outbox.is_crowded_out and not spared.has(client) { oldest = client }
+    if outbox.ending is not some(:crowded_out) and not spared.has(client) { oldest = client }
   }
 
   oldest
 }
 
-pub fn Outboxes.is_ending(self, client: ClientId) -> Bool {
-  @by_client.get(client) is some(outbox) and outbox.is_last
-}
-
-pub fn Outboxes.is_crowded_out(self, client: ClientId) -> Bool {
-  @by_client.get(client) is some(outbox) and outbox.is_crowded_out
-}
+pub fn Outboxes.ending_of(self, client: ClientId) -> Ending? { (try @by_client.get(client)).ending }
 
 pub fn Outboxes.has_output(self, client: ClientId) -> Bool {
   @by_client.get(client) is some(outbox) and not outbox.text.is_empty()
@@ -93,32 +85,39 @@ pub fn Outboxes.post(edit self, lobby: Lobby, client: ClientId, notice: Notice) 
 
   // That client's outbox gains this notice, and nobody else's changes.
   claim changes_only(client, old self, self)
-  claim if (old self).of(client) is some(before) and not before.is_last {
+  claim if (old self).of(client) is some(before) and before.ending is none {
     @of(client) is some(after) and after.text == before.text + line_for(notice)
-  } else if notice is :crowded_out and (old self).of(client) is some(ending) {
-    @of(client) == Outbox { ..ending, is_crowded_out: true }
   } else {
     @of(client) == (old self).of(client)
   }
 
   edit outbox = @by_client.get(client) else return
-  if notice is :crowded_out {
-    outbox.is_crowded_out = true
-    crowding_signal(client).wake_all()
-  }
-
-  if outbox.is_last { return }
+  if outbox.ending is not none { return }
 
   outbox.text.add(line_for(notice))
-  outbox.is_last = outbox.text.size > max_outbox_size or ends_connection(notice, lobby, client)
+  outbox.ending = endings.after_notice(notice, outbox.text.size, lobby, client)
   output_signal(client).wake_all()
 }
 
-fn line_for(notice: Notice) -> Text { "{protocol.format_notice(notice)}\n" }
+pub fn Outboxes.crowd_out(edit self, lobby: Lobby, client: ClientId) {
+  // That client is told so, unless its connection was already ending, and nobody else is.
+  claim changes_only(client, old self, self)
+  claim if (old self).of(client) is some(before) {
+    @of(client) is some(after)
+      and after.ending == :crowded_out
+      and if before.ending is none {
+        after.text == before.text + line_for(:crowded_out)
+      } else {
+        after.text == before.text
+      }
+  } else {
+    @of(client) is none
+  }
 
-// A stranger who sends nonsense may be speaking some other protocol, or guessing at tokens. But a
-// typo shouldn't cost a player their place.
-fn ends_connection(notice: Notice, lobby: Lobby, client: ClientId) -> Bool {
-  notice is :replaced | :crowded_out
-    or (notice is :refused(:bad_command | :bad_token) and not lobby.has_joined(client))
+  @post(lobby, client, :crowded_out)
+  edit outbox = @by_client.get(client) else return
+  outbox.ending = :crowded_out
+  crowding_signal(client).wake_all()
 }
+
+fn line_for(notice: Notice) -> Text { "{protocol.format_notice(notice)}\n" }

@@ -1,22 +1,19 @@
 // Handles one connection: it passes each line to the hub, and sends what the hub has for it.
+// src/endings.stet has the ways that it can end.
 import net
 import tasks
 import server/listener
+import ./endings
 import ./hub { Hub }
 import ./outboxes
 import ./players { ClientId }
 
-const max_line_size = 256
 const idle_timeout = 60s
 
 // Without this, one client could fill the disk, or push other players' events out of the log.
 const pause_after_logging = 50ms
 
-// The lines that a broken connection leaves behind get no pauses, so they need a limit instead.
-const max_last_lines = 32
-
-// A connection that's crowded out has this long for its `bye full`, which normally takes no wait.
-const time_to_give_way = 20ms
+const read_size = 4096  // How much of a connection's last lines is asked for at a time.
 
 pub const options: listener.Options = listener.Options {
   idle_timeout,
@@ -45,19 +42,20 @@ pub fn handle_connection(edit connection: listener.Connection) {
   // It sends nothing but what the hub had for that client.
   claim before Hub.take_output(client) { Hub.connect returned client }
   claim before listener.Connection.send(_, bytes) {
-    last Hub.take_output returned (outbox, _) and bytes == outbox.text.bytes
+    last Hub.take_output returned outbox and bytes == outbox.text.bytes
   }
 
   session = Session { client: Hub.connect() }
+  var failure: listener.EndReason? = none
   tasks.cancel_when(
     () => converse(edit connection, session.client),
     () => wait_until_in_the_way(session.client),
-  ) catch :aborted {
-    hear_last_lines(connection, session.client)
-    fail listener.EndReason.aborted
+  ) catch reason {
+    failure = reason
   }
 
-  hear_last_lines(connection, session.client)
+  if endings.passes_last_lines_on(failure) { pass_last_lines_on(connection, session.client) }
+  if failure is some(reason) { fail reason }
 }
 
 // However it ends, it leaves no output held back. The listener would wait to send that, and
@@ -65,14 +63,14 @@ pub fn handle_connection(edit connection: listener.Connection) {
 fn converse(edit connection: listener.Connection, client: ClientId) {
   var last_heard = Clock.monotonic(), was_logged = false
   loop {
-    (outbox, has_joined) = Hub.take_output(client)
+    outbox = Hub.take_output(client)
     connection.send(outbox.text)
-    if outbox.is_last { return connection.flush() }
+    if outbox.ending is not none { return connection.flush() }
 
     // A player may wait or play in silence. TCP keepalive finds one whose connection is dead.
     // The timeout counts from the last input, so leave out the silence before a cancellation.
     silence = Clock.monotonic() - last_heard
-    connection.idle_timeout = if has_joined { forever } else { silence + idle_timeout }
+    connection.idle_timeout = if Hub.has_joined(client) { forever } else { silence + idle_timeout }
     connection.mark_idle()
     if replace(edit was_logged, false) {
       connection.flush()
@@ -89,7 +87,7 @@ fn converse(edit connection: listener.Connection, client: ClientId) {
 // Returns none if the hub has something to send first.
 fn next_line(edit connection: listener.Connection, client: ClientId) -> List<u8>? {
   connection.read_line_or(
-    max_line_size,
+    endings.max_line_size,
     outboxes.output_signal(client),
     () => Hub.has_output(client),
   ) catch reason {
@@ -101,38 +99,34 @@ fn next_line(edit connection: listener.Connection, client: ClientId) -> List<u8>
 // Returns once a connection has been crowded out and has had time to close. If it's still open
 // then, it's waiting to write to a client who doesn't read.
 fn wait_until_in_the_way(client: ClientId) {
-  _ = outboxes.crowding_signal(client).wait_until(forever, () => Hub.is_crowded_out(client))
-  _ = tasks.sleep(time_to_give_way)
+  _ = outboxes.crowding_signal(client)
+    .wait_until(forever, () => Hub.ending_of(client) is some(:crowded_out))
+  _ = tasks.sleep(endings.time_to_give_way)
 }
 
-// Passes on the whole lines that have arrived and haven't been read. A Connection reads nothing
-// more once a write has failed, but the system still has them.
-fn hear_last_lines(connection: listener.Connection, client: ClientId) {
-  var input = copy connection.buffered()
-  while input.size < max_last_lines * (max_line_size + "\r\n".size) {
-    if Net.read_some(connection.socket, edit input, 4096) is not :ok(1..) { break }
-  }
-
-  (whole_lines, after_last) = input.cut_last('\n')
-  if after_last is none { return }
-  for typed in whole_lines.split('\n').list().first_items(max_last_lines) {
-    line = typed.strip_suffix("\r") else typed
-    if line.size > max_line_size { return }
+fn pass_last_lines_on(connection: listener.Connection, client: ClientId) {
+  for line in endings.last_lines(unread_input(connection)) {
     _ = Hub.receive(client, connection.source(), line)
   }
 }
 
+// What has arrived and hasn't been read. A Connection reads nothing more once a write has failed,
+// but the system still has it.
+fn unread_input(connection: listener.Connection) -> List<u8> {
+  var input = copy connection.buffered()
+  while input.size < endings.max_last_bytes {
+    if Net.read_some(connection.socket, edit input, read_size) is not :ok(1..) { break }
+  }
+
+  input
+}
+
 // Ends early if the lobby is closing the connection, which may be in a returning player's way.
 fn pause(client: ClientId) {
-  _ = outboxes.output_signal(client).wait_until(pause_after_logging, () => Hub.is_ending(client))
+  _ = outboxes.output_signal(client)
+    .wait_until(pause_after_logging, () => Hub.ending_of(client) is not none)
 }
 
 pub fn send_goodbye(socket: net.Conn, reason: listener.EndReason) {
-  match reason {
-    :full => _ = Net.write(socket, "bye full\n")
-    :idle => _ = Net.write(socket, "bye idle\n")
-    :too_long => _ = Net.write(socket, "bye too_long\n")
-    :draining => _ = Net.write(socket, "bye shutdown\n")
-    :stopped(_) | :closed | :aborted => {}
-  }
+  if endings.goodbye(reason) is some(line) { _ = Net.write(socket, line) }
 }
