@@ -1,11 +1,11 @@
 // Finds players who can share a match.
 //
-// Every pair in a group is within both players' bands exactly when each player's band covers the
-// group's whole spread of ratings. So the search looks for a spread, and doesn't try subsets.
+// Every pair in a group is within both players' bands exactly when each player accepts the group's
+// whole spread of ratings. So the search looks for a spread, and doesn't try subsets.
 part grouping_proofs
 
 import ./players { Player }
-import ./spreads { Spread }
+import ./regions { Spread }
 
 pub spec fn within_bands(a: Player, b: Player) -> Bool {
   (a.rating - b.rating).abs() <= a.band and (a.rating - b.rating).abs() <= b.band
@@ -13,11 +13,11 @@ pub spec fn within_bands(a: Player, b: Player) -> Bool {
 
 // Picks `needed` candidates to add to `core`, and returns their positions. If there's a choice, it
 // favors the earliest candidate, then the next earliest, and so on.
-pub fn complete(core: [Player], candidates: [Player], needed: Size) -> List<Size>? {
+pub fn complete_group(core: [Player], candidates: [Player], needed: Size) -> List<Size>? {
   claim if result is some(picks) { picks.size == needed and is_group(core, candidates, picks) }
   claim if result is some(picks) { favors_earliest(core, candidates, needed, picks) }
   claim if result is none {
-    every spread: Spread { not enough_cover(core, candidates, needed, spread) }
+    every spread: Spread { not enough_accept(core, candidates, needed, spread) }
   }
 
   if candidates.size < needed { return none }
@@ -48,14 +48,14 @@ pub spec fn is_group(core: [Player], candidates: [Player], picks: [Size]) -> Boo
     })
 }
 
-spec fn covers(player: Player, spread: Spread) -> Bool {
+spec fn accepts(player: Player, spread: Spread) -> Bool {
   spread.low <= player.rating <= spread.high
     and max(player.rating - spread.low, spread.high - player.rating) <= player.band
 }
 
-spec fn enough_cover(core: [Player], candidates: [Player], needed: Size, spread: Spread) -> Bool {
-  (every player in core { covers(player, spread) })
-    and candidates.count(player => covers(player, spread)) >= needed
+spec fn enough_accept(core: [Player], candidates: [Player], needed: Size, spread: Spread) -> Bool {
+  (every player in core { accepts(player, spread) })
+    and candidates.count(player => accepts(player, spread)) >= needed
 }
 
 // A candidate is passed over for a later one only if no group has both them and the picks before
@@ -76,10 +76,10 @@ spec fn is_ruled_out(
   passed: Int,
 ) -> Bool {
   every spread: Spread {
-    if enough_cover(core, candidates, needed, spread)
+    if enough_accept(core, candidates, needed, spread)
         and 0 <= passed < candidates.size
-        and covers(candidates[passed], spread) {
-      any pick in picks { pick < passed and not covers(candidates[pick], spread) }
+        and accepts(candidates[passed], spread) {
+      any pick in picks { pick < passed and not accepts(candidates[pick], spread) }
     }
   }
 }
@@ -111,51 +111,52 @@ fn pick_with_foresight(core: [Player], candidates: [Player], needed: Size) -> Li
   claim if result is some(picks) { picks.size == needed and is_group(core, candidates, picks) }
   claim if result is some(picks) { favors_earliest(core, candidates, needed, picks) }
   claim if result is none {
-    every spread: Spread { not enough_cover(core, candidates, needed, spread) }
+    every spread: Spread { not enough_accept(core, candidates, needed, spread) }
   }
 
-  // These are the spreads that the core and the picks all accept, and `workable` is one of them
-  // that enough candidates do.
-  var allowed = spreads.unlimited
+  // This has the spreads that the core and the picks all accept, and `workable` is one of them that
+  // enough candidates do.
+  var group_region = regions.whole
   for at, player in core {
     invariant every spread: Spread {
-      allowed.has(spread) == every done in core[..at] { covers(done, spread) }
+      group_region.has(spread) == every done in core[..at] { accepts(done, spread) }
     }
 
-    allowed = allowed.intersection(spreads.accepted_by(player))
+    group_region = group_region.intersection(regions.region_of(player))
   }
 
-  accepted = candidates.map(spreads.accepted_by)
-  var workable = try spreads.find_shared(allowed, accepted, needed)
+  candidate_regions = candidates.map(regions.region_of)
+  var workable = try regions.find_shared(group_region, candidate_regions, needed)
 
   var picks = List<Size>()
-  for at, rectangle in accepted {
+  for at, region in candidate_regions {
     invariant every pick in picks { pick < at }
     invariant every passed in 0..at {
       picks.has(passed) or is_ruled_out(core, candidates, needed, picks, passed)
     }
 
-    invariant allowed.has(workable) and accepted.count(each => each.has(workable)) >= needed
+    invariant group_region.has(workable)
+      and candidate_regions.count(each => each.has(workable)) >= needed
     invariant every spread: Spread {
-      allowed.has(spread)
-        == ((every player in core { covers(player, spread) })
-          and every pick in picks { covers(candidates[pick], spread) })
+      group_region.has(spread)
+        == ((every player in core { accepts(player, spread) })
+          and every pick in picks { accepts(candidates[pick], spread) })
     }
 
     // Nobody who has been passed over is needed for any spread that could still work.
     invariant every spread: Spread {
-      if allowed.has(spread) and accepted.count(each => each.has(spread)) >= needed {
-        accepted[..at].count(each => each.has(spread)) <= picks.size
+      if group_region.has(spread) and candidate_regions.count(each => each.has(spread)) >= needed {
+        candidate_regions[..at].count(each => each.has(spread)) <= picks.size
       }
     }
 
     if picks.size == needed { break }
-    narrowed = allowed.intersection(rectangle)
-    if not rectangle.has(workable) {
-      workable = spreads.find_shared(narrowed, accepted, needed) else continue
+    narrowed = group_region.intersection(region)
+    if not region.has(workable) {
+      workable = regions.find_shared(narrowed, candidate_regions, needed) else continue
     }
 
-    allowed = narrowed
+    group_region = narrowed
     picks.push(at)
   }
 

@@ -24,20 +24,20 @@ fn slow_complete(group: [Player], candidates: [Player], from: Size, needed: Int)
 }
 
 test "both bands have to cover the gap, and its edge counts" {
-  expect complete([rated(1500, 50)], [rated(1550, 50)], 1) == [0]
-  expect complete([rated(1500, 400)], [rated(1551, 50)], 1) is none
-  expect complete([rated(1500, 50)], [rated(1551, 400)], 1) is none
-  expect complete([rated(0, 0)], [rated(0, 0)], 1) == [0]
-  expect complete([rated(0, 0)], [], 1) is none
+  expect complete_group([rated(1500, 50)], [rated(1550, 50)], 1) == [0]
+  expect complete_group([rated(1500, 400)], [rated(1551, 50)], 1) is none
+  expect complete_group([rated(1500, 50)], [rated(1551, 400)], 1) is none
+  expect complete_group([rated(0, 0)], [rated(0, 0)], 1) == [0]
+  expect complete_group([rated(0, 0)], [], 1) is none
 }
 
 test "two who fit a third needn't fit each other" {
-  expect complete([rated(1500, 50)], [rated(1460, 50), rated(1540, 50)], 2) is none
+  expect complete_group([rated(1500, 50)], [rated(1460, 50), rated(1540, 50)], 2) is none
 }
 
 test "an early candidate who fits no group doesn't block the later ones" {
   candidates = [rated(1490, 50), rated(1545, 50), rated(1550, 50)]
-  expect complete([rated(1500, 50)], candidates, 2) == [1, 2]
+  expect complete_group([rated(1500, 50)], candidates, 2) == [1, 2]
 }
 
 test "the search finds the same group as trying every subset" (
@@ -49,7 +49,7 @@ test "the search finds the same group as trying every subset" (
   var core: List<Player> = [rated(first.0, first.1)]
   if has_second { core.push(rated(6, 6)) }
   candidates = crowd.map(((rating, band)) => rated(rating, band))
-  expect complete(core, candidates, needed) == slow_complete(core, candidates, 0, needed)
+  expect complete_group(core, candidates, needed) == slow_complete(core, candidates, 0, needed)
 }
 
 test "it finds the same group when ratings are far apart, or at the ends of their range" (
@@ -62,7 +62,7 @@ test "it finds the same group when ratings are far apart, or at the ends of thei
     crowd = List.filled_by(16, _ => rated(from + rng.below(scale + 1), rng.below(scale + 1)))
     (core, candidates, needed) = (crowd[..1 + rng.below(2)], crowd[2..], 1 + rng.below(6))
     expected = slow_complete(core, candidates, 0, needed)
-    expect complete(core, candidates, needed) == expected
+    expect complete_group(core, candidates, needed) == expected
     expect pick_with_foresight(core, candidates, needed) == expected
   }
 }

@@ -9,7 +9,7 @@ pub proof fn no_group_is_missed(core: [Player], candidates: [Player], picks: [Si
     every b in core { within_bands(a, b) }
   }
 
-  claim complete(core, candidates, picks.size) is not none
+  claim complete_group(core, candidates, picks.size) is not none
 
   group = core + picks.map(at => candidates[at])
   if group.min_by(player => player.rating) is some(lowest)
@@ -17,18 +17,18 @@ pub proof fn no_group_is_missed(core: [Player], candidates: [Player], picks: [Si
     spread = Spread { low: lowest.rating, high: highest.rating }
 
     // Everyone is within bands of the two at the ends, so the search can't rule their spread out.
-    prove every player in group { covers(player, spread) }
+    prove every player in group { accepts(player, spread) }
     picks_are_counted(candidates, picks, spread)
   }
 }
 
 proof fn picks_are_counted(candidates: [Player], picks: [Size], spread: Spread) {
-  require every at in picks { at < candidates.size and covers(candidates[at], spread) }
+  require every at in picks { at < candidates.size and accepts(candidates[at], spread) }
   require every i in 0..picks.size {
     every j in 0..i { picks[j] < picks[i] }
   }
 
-  claim candidates.count(player => covers(player, spread)) >= picks.size
+  claim candidates.count(player => accepts(player, spread)) >= picks.size
 
   if picks.last() is some(last) {
     picks_are_counted(candidates[..last], picks[..picks.size - 1], spread)

@@ -74,7 +74,7 @@ fn Lobby.pick_waiters(
     }
   }
 
-  picks = try grouping.complete(core, candidates, needed)
+  picks = try grouping.complete_group(core, candidates, needed)
   picks.map(at => (clients[at], candidates[at]))
 }
 
