@@ -1,23 +1,12 @@
 import random
 import system { FakeLog }
 import ./notices { Refusal }
+import ./rules { usual }
 
 with Log = FakeLog {}
 
 const uncrowded = 100
-
-const usual = Rules {
-  match_size: 2,
-  initial_band: 50,
-  widen_by: 50,
-  widen_every: 5s,
-  max_band: 400,
-  grace: 30s,
-  refill_wait: 15s,
-  ready_check: 0s,
-  max_players: 10,
-  max_per_address: 2,
-}
+const two_per_address = Rules { ..usual, max_per_address: 2 }
 
 // Connects a client, sends one line from it, and returns the last line that it's sent.
 fn State.arrive(edit self, line: Str, source: u64 = 0) -> (ClientId, Text) {
@@ -71,7 +60,7 @@ test "a connection that has lost its seat can do nothing more" {
 }
 
 test "in a crowd, each new connection closes the oldest one that hasn't joined" {
-  var state = new(Rules { ..usual, max_per_address: 10 }, crowded_at: 6)
+  var state = new(usual, crowded_at: 6)
   lines = ["join ann 1500", "join bob 1500", "status", "join cat 900", "status", "status"]
   clients = lines.map(line => state.arrive(line).0)
   expect not clients.any(client => state.ending_of(client) is not none)
@@ -110,14 +99,14 @@ test "a token isn't spent by a connection that has been crowded out" {
 }
 
 test "an address that has used its quota doesn't keep others out" {
-  var state = new(usual, uncrowded)
+  var state = new(two_per_address, uncrowded)
   for name in ["ann", "bob"] { _ = state.arrive("join {name} 1500", source: 1) }
   expect state.arrive("join cat 1500", source: 1).1.starts_with("error address_full ")
   expect state.arrive("join cat 1500", source: 2).1 == "queued cat 1500 band 50"
 }
 
 test "a seat counts against the address that it joined from, wherever it's resumed" {
-  var state = new(usual, uncrowded)
+  var state = new(two_per_address, uncrowded)
   _ = state.arrive("join ann 1500", source: 1)
   (_, token_line) = state.arrive("join bob 1500", source: 1)
   expect state.arrive("resume {token_line.trim_prefix("token ")}", source: 2).1
@@ -137,7 +126,7 @@ test "a line that is no command gets one line back, which doesn't repeat it" (li
 // Five connections type random lines, many of which hold a token that someone was sent. Returns
 // all that they were sent and all that was logged, less the secret of each `token` line.
 fn play_without_secrets(seed: u32) -> List<Text> {
-  var state = new(Rules { ..usual, grace: 3s, refill_wait: 2s, max_per_address: 10 }, uncrowded)
+  var state = new(Rules { ..usual, grace: 3s, refill_wait: 2s }, uncrowded)
   var rng = random.new(seed), clients = List.filled_by(5, _ => state.connect())
   var sent_tokens = List<Text>(), transcript = List<Text>()
   for _ in 0..200 {
@@ -216,7 +205,7 @@ table line_refused_as(refusal: Refusal) -> Str {
 
 test "each code is logged as it's answered, and is followed by a pause" {
   refusal = each(Refusal.all)
-  var state = new(Rules { ..usual, max_players: 3 }, uncrowded)
+  var state = new(Rules { ..two_per_address, max_players: 3 }, uncrowded)
   (ann, _) = state.arrive("join ann 1500")
   if refusal is :lobby_full | :address_full { _ = state.arrive("join cat 3000") }
   if refusal is :lobby_full { _ = state.arrive("join dan 5000", source: 1) }

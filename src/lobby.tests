@@ -479,17 +479,35 @@ test "after a refill has failed too late, done still ends the match, and a drop 
   expect report.events.has(:cancelled(1)) == not is_done
 }
 
+fn huge_lobby(
+  size: rules.MatchSize,
+  initial_band: players.Band,
+  max_band: players.Band,
+  ready_check: rules.Wait = 60s,
+) -> Lobby {
+  Lobby.new(Rules {
+    ..rules.usual,
+    match_size: size,
+    initial_band,
+    max_band,
+    ready_check,
+    max_players: 10_000,
+    max_per_address: 10_000,
+  })
+}
+
+// Queues a player for each rating and band, as clients 0, 1 and so on, and searches for none of
+// them. That's how a mass of failed offers leaves the queue, before the next tick.
+fn Lobby.fill_queue(edit self, crowd: [(Int, Int)], now: MonotonicTime) {
+  for number, (rating, band) in crowd {
+    player = Player { name: "p{number}", rating, band, source: 0 }
+    @queue[ClientId(number)] = Waiter { player, joined_at: now }
+  }
+}
+
 // A search that tried every spread of ratings for each of them would run out of time here.
 test "when a thousand offers fail in one tick, those who answered are offered again in order" {
-  wide = Rules {
-    ..small_lobby(2, 1s).rules,
-    initial_band: 2000,
-    max_band: 2000,
-    max_players: 2000,
-    max_per_address: 2000,
-  }
-
-  var lobby = Lobby.new(wide), report = Report.new()
+  var lobby = huge_lobby(2, 2000, 2000, ready_check: 1s), report = Report.new()
   start = Clock.monotonic()
   for number in 0..2000 {
     lobby.join(edit report, ClientId(number), "p{number}", number, 0, start)
@@ -504,25 +522,12 @@ test "when a thousand offers fail in one tick, those who answered are offered ag
   }
 }
 
-// This is the queue as a mass of failed offers leaves it, before the next tick.
 test "a newcomer between two large crowds is offered a match with the longest waits" {
-  wide = Rules {
-    ..small_lobby(2, 60s).rules,
-    match_size: 32,
-    initial_band: 10_000,
-    max_band: 10_000,
-    max_players: 10_000,
-    max_per_address: 10_000,
-  }
-
-  var lobby = Lobby.new(wide), report = Report.new(), rng = random.new(1)
+  var lobby = huge_lobby(32, 10_000, 10_000), report = Report.new(), rng = random.new(1)
   now = Clock.monotonic()
   runs =
     List.filled_by(9486, at => (if at / 31 % 2 == 0 { 10_000 } else { 25_001 }) + rng.below(5000))
-  for number, rating in [15_000, 25_000] + runs {
-    player = Player { name: "p{number}", rating, band: 10_000, source: 0 }
-    lobby.queue[ClientId(number)] = Waiter { player, joined_at: now }
-  }
+  lobby.fill_queue(([15_000, 25_000] + runs).map(rating => (rating, 10_000)), now)
 
   lobby.join(edit report, ClientId(10_000), "J", 20_000, 0, now)
   expect lobby.offers.of(ClientId(10_000)) is some(offer)
@@ -538,23 +543,20 @@ test "whatever the crowd, the searches for a newcomer and for the longest waits 
   var rng = random.new(seed), report = Report.new()
   (size, widest) = (2 + rng.below(31), 1000 + rng.below(14_000))
   narrowest = if rng.below(2) == 0 { widest } else { rng.below(widest) }
-  quotas = Rules { ..small_lobby(2, 60s).rules, max_players: 10_000, max_per_address: 10_000 }
-  var lobby =
-    Lobby.new(Rules { ..quotas, match_size: size, initial_band: narrowest, max_band: widest })
+  var lobby = huge_lobby(size, narrowest, widest)
 
   // Two clusters of ratings, with a gap that's wider than a band. Those who have waited longest are
   // in the gap, so taking them first often leads to a dead end.
   (width, gap) = (1 + rng.below(widest / 2), widest + rng.below(widest / 2))
   stragglers = rng.below(size)
   now = Clock.monotonic()
-  for number in 0..9999 {
+  crowd = List.filled_by(9999, number => {
     clustered = rng.below(2) * (width + gap) + rng.below(width)
     rating = if number < stragglers { width + rng.below(gap) } else { clustered }
-    band = widest - (widest - narrowest) * number / 9999
-    player = Player { name: "p{number}", rating, band, source: 0 }
-    lobby.queue[ClientId(number)] = Waiter { player, joined_at: now }
-  }
+    (rating, widest - (widest - narrowest) * number / 9999)
+  })
 
+  lobby.fill_queue(crowd, now)
   lobby.join(edit report, ClientId(9999), "J", width + gap / 2, 0, now)
   lobby.form_matches(edit report, lobby.queue.keys()[..64], now)
   expect lobby.offers.by_client.size >= 32

@@ -2,24 +2,11 @@ import fake_net
 import streams
 import system { FakeLog }
 import ./capacity
-import ./rules { Rules }
+import ./rules { Rules, usual }
 
 with Log = FakeLog {}
 
 const public_address = "8.8.4.4"
-
-const usual = Rules {
-  match_size: 2,
-  initial_band: 50,
-  widen_by: 50,
-  widen_every: 5s,
-  max_band: 400,
-  grace: 30s,
-  refill_wait: 15s,
-  ready_check: 0s,
-  max_players: 10,
-  max_per_address: 10,
-}
 
 test "a client that the listener has no room for is told so" with fake_net {
   server = net.listen("127.0.0.1", 7000)
