@@ -47,7 +47,7 @@ FileLimit is net.ProcessCounters {
   forward take, give, keep, count, watch
 }
 
-// Runs `scene` beside a lobby that may open only this many files. A scene in main.tests never runs
+// Runs `scene` beside a lobby that may open only this many files. A scene in src/scenes/ never runs
 // out of connections, and has no public addresses.
 fn with_small_lobby(
   max_files: Int,
