@@ -1,9 +1,6 @@
 // Each address has a quota of its own. A scene can't show that, since its clients all have the
 // same source, so these come from two loopback addresses.
-import exec
-import io
 import net
-import settings
 import sockets { Sockets }
 import ./clients { Client }
 
@@ -16,19 +13,15 @@ fn connect_from(address: net.Host, port: net.Port) -> Client? {
 }
 
 fn main() {
-  port = settings.port("PORT") else panic("PORT isn't set")
+  port = clients.free_port()
   server = clients.start_lobby(port, ["--max-per-address=1", "--widen-by=0"])
   var ann = Client.connect(port), amy = Client.connect(port)
-  var bob = connect_from("127.0.0.2", port) else {
-    skip_file = settings.path("SKIP_FILE") else panic("SKIP_FILE isn't set")
-    return io.save(skip_file, "127.0.0.2 isn't an address of this machine")
-  }
+  var bob = connect_from("127.0.0.2", port)
+    else return clients.skip("127.0.0.2 isn't an address of this machine")
 
-  ann.send("join ann 1000")
-  _ = ann.read("queued")
+  ann.join("ann", 1000)
   amy.send("join amy 2000")
   if not amy.read("error").starts_with("address_full ") { panic("expected address_full") }
-  bob.send("join bob 3000")
-  _ = bob.read("queued")
-  if exec.stop(server, :term, 10s) is not :exited(0) { panic("the server didn't stop cleanly") }
+  bob.join("bob", 3000)
+  clients.stop_lobby(server)
 }

@@ -1,23 +1,14 @@
 // Players send `done` and close with lines unread, which resets their connections. Whether what
 // they sent can then be read is up to the system, so this uses real sockets.
-import exec
 import net
-import settings
 import tasks
 import ./clients { Client }
 
 const match_count = 50
 
-fn join(port: net.Port, name: Str) -> Client {
-  var client = Client.connect(port)
-  client.send("join {name} 1500")
-  _ = client.read("queued")
-  client
-}
-
 // The first player drops and resumes, and the others don't read the lines about that.
 fn play_and_close(port: net.Port, names: [Text]) {
-  var players = names.map(name => join(port, name)), tokens = List<Text>()
+  var players = names.map(name => Client.joined(port, name, 1500)), tokens = List<Text>()
   for edit player in players { tokens.push(player.skip_to("token")) }
   _ = players.remove(0)
 
@@ -33,11 +24,11 @@ fn check_all_can_join_again(port: net.Port, size: Size) {
   names = List.filled_by(match_count * size, number => "p{number}")
   for team in names.chunks(size) { play_and_close(port, team) }
   _ = tasks.sleep(1s)
-  for name in names { _ = join(port, name) }
-  if exec.stop(server, :term, 10s) is not :exited(0) { panic("the server didn't stop cleanly") }
+  for name in names { _ = Client.joined(port, name, 1500) }
+  clients.stop_lobby(server)
 }
 
 fn main() {
-  port = settings.port("PORT") else panic("PORT isn't set")
+  port = clients.free_port()
   for size in [2, 4] { check_all_can_join_again(port, size) }
 }

@@ -3,7 +3,6 @@
 import exec
 import net
 import random
-import settings
 import sockets { Sockets }
 import tasks
 import ./clients { Client }
@@ -16,10 +15,6 @@ unique type Regular { client: Client?, token: Text }
 
 fn start_small_lobby(port: net.Port) -> exec.Child {
   clients.start_lobby(port, ["--grace=10m"], max_files: max_files)
-}
-
-fn stop(take server: exec.Child) {
-  if exec.stop(server, :term, 10s) is not :exited(0) { panic("the server didn't stop cleanly") }
 }
 
 // Connects, sends `text` unless the lobby turns the connection away, and stays.
@@ -43,7 +38,7 @@ fn check_return_through_crowd(port: net.Port, line_for: fn(Int) -> Text) {
   returning.send("resume {token}")
   _ = returning.read("resumed")
   _ = bob.read("returned")
-  stop(server)
+  clients.stop_lobby(server)
 }
 
 fn seat_regulars(port: net.Port) -> List<Regular> {
@@ -97,7 +92,7 @@ fn check_random_crowd(port: net.Port, seed: u32) {
     }
   }
 
-  stop(server)
+  clients.stop_lobby(server)
 }
 
 // Each stranger is in the pause after a refusal when the lobby closes them to make room.
@@ -113,7 +108,7 @@ fn check_paused_crowd(port: net.Port) {
     regulars[0].drop_or_return(port)
   }
 
-  stop(server)
+  clients.stop_lobby(server)
 }
 
 // Asks for far more than it has room for, and reads none of it.
@@ -144,11 +139,11 @@ fn check_crowd_that_does_not_read(port: net.Port) {
   ann.send("resume {token}")
   _ = ann.read("resumed")
   _ = bob.read("returned")
-  stop(server)
+  clients.stop_lobby(server)
 }
 
 fn main() {
-  port = settings.port("PORT") else panic("PORT isn't set")
+  port = clients.free_port()
   for seed in 0..5 { check_random_crowd(port, u32(seed)) }
   check_return_through_crowd(port, _ => "status")
   check_return_through_crowd(port, number => "join p{number} 9000")

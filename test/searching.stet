@@ -1,15 +1,11 @@
 // No crowd may make the search for partners hold the lobby up. Work takes no time in a scene, so
 // this times the built server at its largest size.
 import exec
-import io
 import net
 import random
-import settings
 import tasks
-import server/listener
 import ./clients { Client }
 
-const connections_needed = 13_336  // Players may have three quarters of them.
 const longest_wait = 2s
 
 fn start_large_lobby(port: net.Port, flags: [Text]) -> exec.Child {
@@ -20,12 +16,7 @@ fn start_large_lobby(port: net.Port, flags: [Text]) -> exec.Child {
 }
 
 fn join_all(port: net.Port, ratings: [Int]) -> List<Client> {
-  List.filled_by(ratings.size, number => {
-    var client = Client.connect(port)
-    client.send("join p{number} {ratings[number]}")
-    _ = client.read("queued")
-    client
-  })
+  List.filled_by(ratings.size, number => Client.joined(port, "p{number}", ratings[number]))
 }
 
 // Sends a line, and returns the rest of the answer that begins with `word`.
@@ -55,7 +46,7 @@ fn check_join_between_two_crowds(port: net.Port) {
   answer = ask_in_time(edit newcomer, "join J 20000", "queued")
   if answer != "J 20000 band 10000" { panic("J got {answer}") }
   expect_prompt_answers(edit bystander)
-  if exec.stop(server, :term, 10s) is not :exited(0) { panic("the server didn't stop cleanly") }
+  clients.stop_lobby(server)
 }
 
 // Ratings are spread over several bands' width, and bands widen while a share of the offers fail.
@@ -75,16 +66,13 @@ fn check_widening_crowd(port: net.Port) {
   }
 
   expect_prompt_answers(edit bystander)
-  if exec.stop(server, :term, 10s) is not :exited(0) { panic("the server didn't stop cleanly") }
+  clients.stop_lobby(server)
 }
 
 fn main() {
-  port = settings.port("PORT") else panic("PORT isn't set")
-  if listener.Options { files_per_connection: 0 }.effective_max_connections() < connections_needed {
-    skip_file = settings.path("SKIP_FILE") else panic("SKIP_FILE isn't set")
-    return io.save(skip_file, "this machine doesn't allow {connections_needed} connections")
-  }
-
-  check_join_between_two_crowds(port)
-  check_widening_crowd(port)
+  port = clients.free_port()
+  clients.if_largest_lobby_fits(() => {
+    check_join_between_two_crowds(port)
+    check_widening_crowd(port)
+  })
 }
