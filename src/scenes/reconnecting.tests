@@ -3,6 +3,23 @@ import tasks
 import server/scenarios { checkpoint, close, wait, write_bytes }
 import /src/main { cut_token, is_error, match_ann_and_bob, receive, seat, send, with_lobby }
 
+test "README.md's first example runs as it's shown" with scenarios {
+  with_lobby([], () => {
+    expect write_bytes("a", "join ann 1500\n", 200ms).bytes()
+      == "welcome send join NAME RATING, or resume TOKEN\nqueued ann 1500 band 50\n"
+    (to_bob, bobs) = cut_token(send("b", "join bob 1520\n"))
+    expect to_bob == "queued bob 1520 band 50\nmatched 1 ann:1500 bob:1520\n"
+    (to_ann, anns) = cut_token(receive("a"))
+    expect to_ann == "matched 1 ann:1500 bob:1520\n"
+
+    close("a")
+    expect receive("b") == "dropped ann held 30s\n"
+    (reply, next) = cut_token(send("a2", "resume {anns}\n"))
+    expect reply == "resumed 1 ann:1500 bob:1520\n" and receive("b") == "returned ann\n"
+    expect anns.starts_with("1-1-") and bobs.starts_with("1-2-") and next.starts_with("1-3-")
+  })
+}
+
 test "a player who reconnects within grace keeps their seat" with scenarios {
   with_lobby([], () => {
     (token, _) = match_ann_and_bob()
