@@ -20,35 +20,27 @@ None.
 14. No crowd within the limits makes the search for partners stop the lobby.
 
 ## Other rules
-- A match forms, or is offered, as soon as a player joins or a band widens. Widening, releasing, refilling, cancelling and timing out offers happen in a tick, ten times a second. But a token or a `ready` is judged at the moment that the lobby reads it.
+
+### Matching
+- A match forms, or is offered, as soon as a player joins or a band widens. Widening, releasing, refilling, cancelling and timing out offers wait for a tick, but a token or a `ready` is judged at the moment that the lobby reads it.
 - Where there's a choice of partners, those who have waited longest win, and not the closest in rating. The choice is that of the player who has just joined, whose band has just widened, or whose offer was just withdrawn. If there are several in one tick, the one who has waited longest chooses first. They may match each other, and leave out someone who has waited longer and now fits one of them.
-- Short-handed matches are refilled from the queue, oldest match first, before any new match forms in that tick.
-- A newcomer who can form a match does so at once, even if a short-handed match would have taken them, or one of their partners, a moment later.
-- In a refill, the bands that count are the newcomers' current ones, and those that the others had when they were seated.
-- A player may refill the match that they just left, if they join again and still fit.
-- A player who is further than the ceiling from everyone else waits until someone nearer joins.
-- A drop from the queue loses the place and the band. Only a seat is held.
-- A drop is a closed or reset connection, or one whose sending side is closed. There's no heartbeat, so a dead connection is a drop only when TCP gives up on it. Until then its player keeps their name, the others aren't told, and only a ready check keeps them from being seated.
-- A refill fills all of a match's empty seats or none, and waits while all of its players are away. `--refill-wait` counts from when the first of those seats was released.
-- A cancellation waits while any seat of the match is held, until that player is back or their grace has ended. `--refill-wait` doesn't start again, so a player who returns late may get `resumed`, and `cancelled` a moment later.
-- One player's `done` ends a match, after which it's neither refilled nor cancelled. The others keep their seats, and count toward `--max-players`, until they go too. A match's length has no limit.
-- An offer that fails after its deadline has timed out, even if someone leaves or drops before the tick. Those who hadn't answered get `missed`.
-- The tick that times an offer out also looks again for the rest, and cancels a match that has run out of time.
-- A player who keeps failing offers may join again at once, since they could dodge any wait under a new name.
-- A command counts from when the lobby reads it, after any pause. So a `ready` is for the offer that its sender is in then, and a delayed one may answer an offer that was made meanwhile.
-- A match whose `--refill-wait` has run out is still offered a refill, until an offer fails after that time with no seat held. It then gets no other, even if a drop before the next tick puts its cancellation off.
-- The players of a cancelled match stay connected, and have to join again.
-- Names and ratings are taken on trust, since there are no accounts.
-- A name is taken, in any letter case, while its player waits or has a seat, even a held one.
-- A token works even before the lobby has noticed the drop, and the old connection is then closed.
+- A wait has no time limit, so a player who is further than the ceiling from everyone else waits until someone nearer joins.
+- An offer that fails after its deadline has timed out, even if someone leaves or drops before the tick, so those who hadn't answered get `missed`. The tick that times an offer out also looks again for the rest.
+
+### Matches that lose a player
+- The oldest short-handed match is refilled first, from any waiting players who fit, even one who has just left it. A refill fills all of a match's empty seats or none, and waits while all of its players are away.
+- A short-handed match is cancelled by the first tick at which `--refill-wait` has run out, it has no offer, and none of its seats is held. One with no seats left doesn't wait. The wait counts from when the first of its empty seats was released, and doesn't start again, so a player who returns late may get `resumed`, and `cancelled` a moment later. Until then it can still be refilled, unless an offer has failed after the wait with no seat held. It then gets no other, even if a drop before the next tick puts its cancellation off. Its players stay connected, and have to join again.
+- One player's `done` ends a match, after which it's never cancelled. The others keep their seats, and count toward `--max-players`, until they go too. A match's length has no limit.
+
+### Drops and tokens
+- A drop is a closed or reset connection, or one whose sending side is closed. It loses a place in the queue, and its band, since only a seat is held. There's no heartbeat, so a dead connection is a drop only when TCP gives up on it. Until then its player keeps their name, the others aren't told, and only a ready check keeps them from being seated.
+- A token works even before the lobby has noticed the drop, and the old connection is then closed with `bye replaced`.
 - A player who drops again before reading the new token from a `resume` can't come back, since the old one is spent.
-- A token that's unknown, used or expired gets the same error.
-- A connection that hasn't joined is closed after a bad token, a line that isn't a command, or a minute of silence. One that has joined isn't. Blank lines are ignored.
-- When seven eighths of the connections that the machine allows are open, each new one closes the oldest that isn't waiting or seated, with `bye full`. One that's behind in reading gets 20 ms to take that line, and is then reset. If a great many arrive at once, some are turned away until those have closed. That spends no token, so a client should try again.
-- Once the lobby has closed a connection, it waits less than a second for the client to stop sending, so that its place is soon free.
-- An address may connect as often as it likes, since all players may share a proxy's. One that keeps reconnecting can add its last lines to the log each time, with no pauses, and in a crowded lobby can have others closed before they've typed a command.
-- Any connection is closed if it sends a line of over 256 bytes, stalls for a minute in the middle of one, or falls far behind in reading. That counts as a drop.
 - In a refused `line` that doesn't begin with `resume`, such as one with a tab before that word, the digits of whatever looks like a token's secret are shown as `*`. That's each run of five or more hex digits, if the line's runs have 24 digits in all, or if it follows a token's two numbers, as in `1-1-`. A byte that isn't printable doesn't end a run.
-- After a command that's logged, such as one that's refused, or that forms or leaves a match or leaves an offer, the lobby answers and then waits 50 ms before it reads or sends anything more on that connection. The wait ends early if the lobby is closing that connection, so that it can't keep a returning player out.
-- The lines that are left when a connection breaks, or is closed for falling behind in reading, are carried out with no pauses, and any that's refused is logged. A half-typed line is ignored, and so is whatever follows a line that closes the connection. Nothing more is carried out for a connection that has been replaced or closed to make room.
-- A restart forgets every match and token.
+
+### Connections
+- A player who is waiting or seated may stay silent. But any connection is closed if it sends a line that's too long, stalls for a minute in the middle of one, or falls far behind in reading. That counts as a drop.
+- When seven eighths of the connections that the machine allows are open, each new one closes the oldest that isn't waiting or seated, with `bye full`, even if it has yet to type a command. One that's behind in reading gets 20 ms to take that line, and is then reset. If a great many arrive at once, some are turned away until those have closed. That spends no token, so a client should try again.
+- Once the lobby has closed a connection, it waits less than a second for the client to stop sending, so that its place is soon free.
+- The 50 ms pause follows any command that's logged, and so also one that forms or leaves a match or leaves an offer. The lobby answers first, and then neither reads nor sends on that connection. The pause ends early if the lobby is closing the connection, so that it can't keep a returning player out.
+- A connection's last lines are carried out when it breaks, or when a player's is closed for falling behind in reading, but not when it has been replaced or closed to make room. A half-typed line is ignored, and so is whatever follows a line that closes the connection. They get no pauses, and any that's refused is logged. An address may connect as often as it likes, so one that keeps reconnecting can add its last lines to the log each time.
