@@ -29,7 +29,7 @@ None.
 
 ### Matches that lose a player
 - The oldest short-handed match is refilled first, from any waiting players who fit, even one who has just left it. A refill fills all of a match's empty seats or none, and waits while all of its players are away.
-- A short-handed match is cancelled by the first tick at which `--refill-wait` has run out, it has no offer, and none of its seats is held. One with no seats left doesn't wait. The wait counts from when the first of its empty seats was released, and doesn't start again, so a player who returns late may get `resumed`, and `cancelled` a moment later. Until then it can still be refilled, unless an offer has failed after the wait with no seat held. It then gets no other, even if a drop before the next tick puts its cancellation off. Its players stay connected, and have to join again.
+- A short-handed match is cancelled by the first tick at which `--refill-wait` has run out, it has no offer, and none of its seats is held. One with no seats left doesn't wait. The wait counts from when the first of its empty seats was released, and doesn't start again, so a player who returns late may get `resumed`, and `cancelled` a moment later. It can be refilled up to and in that tick, unless an offer has failed after the wait with no seat held. It then gets no other, even if a drop before the next tick puts its cancellation off. Its players stay connected, and have to join again.
 - One player's `done` ends a match, after which it's never cancelled. The others keep their seats, and count toward `--max-players`, until they go too. A match's length has no limit.
 
 ### Drops and tokens
