@@ -31,6 +31,7 @@ pub fn send_ignoring_bands(connection: Str, text: Str) -> Text {
 
 pub fn receive_ignoring_bands(connection: Str) -> Text { send_ignoring_bands(connection, "") }
 
+// This misses a close that came with an earlier reply, since the name then gets a new connection.
 pub fn is_closed(connection: Str) -> Bool { write_bytes(connection, "", 200ms).is_closed() }
 
 // Whether `reply` is one line, which reports this error.

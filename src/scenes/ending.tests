@@ -14,6 +14,7 @@ test "a line that isn't a command ends only a connection that hasn't joined" wit
     _ = send("a", "join ann 1500\n")
     expect is_error(send("a", "staus\n"), "bad_command")
     expect not is_closed("a")
+    expect send("a", "status\n") == "queued ann 1500 band 50\n"
 
     reply = write_bytes("b", "hello\njoin bob 1500\n", 1s)
     expect reply.is_closed()
